@@ -1,0 +1,24 @@
+# Notes
+
+## Open questions
+SPEC.md leaves these open. Each has the answer that the program gives today.
+
+- **Which truck takes milk that entered the tank at the very moment of a collection?** That
+  collection does, whichever was entered first. If the milking really came just after, its time
+  has to say so, or the wrong collection is named.
+- **Does a changed period apply to earlier doses?** Yes. A change is taken as a correction, so it
+  applies to every dose of that medicine. If a product's period really changes, give it a new name.
+- **What if no period was supplied for giving birth?** The cow stays on hold, as she does for a
+  medicine with no known period.
+
+## What must always hold
+1. A cow is never called clear while a dose or a birth still holds her milk, and never held when
+   none does.
+2. When holds overlap, the one that ends last decides. The time I'm given is the first at which
+   she's really clear.
+3. A medicine with no known period keeps the cow on hold until I supply one.
+4. A dose counts from when it was given, however late I enter it.
+5. Every collection that carried milk that should have been withheld is named, even if the truck
+   came after the hold ended.
+6. A collection with none of that milk is never named.
+7. Correcting or canceling an entry changes that entry alone, and a refused entry changes nothing.

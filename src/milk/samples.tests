@@ -1,4 +1,5 @@
-// Short ways for tests to write times and holds.
+// Short ways for tests to write times, holds and entries.
+import ./entries { Entry }
 import ./holds { Hold, Period, Time }
 import ./names { Name }
 
@@ -17,3 +18,16 @@ pub fn hold(entry: Str, start: Int, period: Int?) -> Hold {
     period: period.map(hours),
   }
 }
+
+pub fn dose(at: Int, cow: Str, medicine: Str) -> Entry {
+  Entry { at: hour(at), event: :dose(Name(cow), Name(medicine)) }
+}
+
+pub fn birth(at: Int, cow: Str) -> Entry { Entry { at: hour(at), event: :birth(Name(cow)) } }
+
+// `cows` has their names, with spaces between.
+pub fn milking(at: Int, cows: Str) -> Entry {
+  Entry { at: hour(at), event: :milking(cows.words().map(cow => Name(cow))) }
+}
+
+pub fn collection(at: Int) -> Entry { Entry { at: hour(at), event: :collection } }

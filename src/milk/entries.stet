@@ -1,0 +1,15 @@
+// What a farm records.
+
+pub module
+
+import ./holds { Time }
+import ./names { Name }
+
+pub type Event =
+  | dose(cow: Name, medicine: Name)
+  | birth(cow: Name)
+  | milking(cows: List<Name>)  // These cows' milk went into the tank.
+  | collection                 // A truck emptied the tank.
+
+// `at` is when the event happened. When it was entered makes no difference, so that isn't kept.
+pub data Entry { at: Time, event: Event }

@@ -1,0 +1,123 @@
+// One farm with one tank: the library's starting point.
+//
+// A Farm keeps only what it's been told, and works out every answer afresh. So a late entry, a
+// correction or a new period counts everywhere at once, and no answer can be stale.
+
+pub module
+
+import ./entries { Entry }
+import ./holds { Cause, Hold, Period, Time, is_within }
+import ./names { Name }
+import ./status { Status, is_before, status_of }
+
+pub type Farm {
+  pub readonly periods: Map<Cause, Period>,
+  pub readonly entries: Map<Name, Entry>,  // By an id that the caller chooses.
+}
+
+pub type Refusal = id_in_use(Name) | no_such_entry(Name)
+
+Refusal is Shown {
+  fn text(self) -> Text {
+    match self {
+      :id_in_use(id) => "there's already an entry {id}"
+      :no_such_entry(id) => "there's no entry {id}"
+    }
+  }
+}
+
+pub fn Farm.new() -> Farm { Farm { periods: Map(), entries: Map() } }
+
+// Supplies or corrects the period for a medicine or for giving birth. It applies to earlier entries
+// too. Pass none if the period turns out not to be known.
+pub fn Farm.set_period(edit self, cause: Cause, period: Period?) {
+  claim @periods.get(cause) == period
+  claim every other: Cause {
+    other == cause or @periods.get(other) == (old @periods).get(other)
+  }
+
+  claim identical(@entries, old @entries)
+
+  if period is some(known) { @periods[cause] = known } else { @periods.swap_remove(cause) }
+}
+
+spec fn changes_only(id: Name, before: Farm, after: Farm) -> Bool {
+  identical(after.periods, before.periods) and every other: Name {
+    other == id or after.entries.get(other) == before.entries.get(other)
+  }
+}
+
+// Adds an entry. Entries can come in any order.
+pub fn Farm.record(edit self, id: Name, entry: Entry) fails Refusal {
+  claim fails == (old @entries).has(id)
+  claim if succeeds {
+    @entries.get(id) == entry and changes_only(id, old self, self)
+  }
+
+  claim if fails { identical(self, old self) }
+
+  if @entries.has(id) { fail :id_in_use(id) }
+  @entries[id] = entry
+}
+
+// Replaces a mistaken entry, as if it had been right from the start.
+pub fn Farm.correct(edit self, id: Name, entry: Entry) fails Refusal {
+  claim succeeds == (old @entries).has(id)
+  claim if succeeds {
+    @entries.get(id) == entry and changes_only(id, old self, self)
+  }
+
+  claim if fails { identical(self, old self) }
+
+  if not @entries.has(id) { fail :no_such_entry(id) }
+  @entries[id] = entry
+}
+
+// Removes an entry for something that never happened.
+pub fn Farm.cancel(edit self, id: Name) fails Refusal {
+  claim succeeds == (old @entries).has(id)
+  claim if succeeds { not @entries.has(id) and changes_only(id, old self, self) }
+  claim if fails { identical(self, old self) }
+
+  if @entries.swap_remove(id) is none { fail :no_such_entry(id) }
+}
+
+// Whether this entry keeps the cow's milk out of the tank at that moment.
+pub spec fn Farm.withholds(self, entry: Entry, cow: Name, at: Moment) -> Bool {
+  match entry.event {
+    :dose(dosed, medicine) =>
+      dosed == cow and is_within(entry.at, @periods.get(:dose(medicine)), at)
+    :birth(mother) => mother == cow and is_within(entry.at, @periods.get(:birth), at)
+    :milking(_) | :collection => false
+  }
+}
+
+pub spec fn Farm.is_withheld(self, cow: Name, at: Moment) -> Bool {
+  any _, entry in @entries { @withholds(entry, cow, at) }
+}
+
+// Says whether the cow's milk may enter the tank at that time, and if not, when it may and why.
+pub fn Farm.status(self, cow: Name, at: Time) -> Status {
+  claim (result is :held(_)) == @is_withheld(cow, at)
+  claim if result is :held(held) {
+    (if held.until() is some(end) { at < end and not @is_withheld(cow, end) })
+      and every later: Moment {
+        if at <= later and is_before(later, held.until()) { @is_withheld(cow, later) }
+      }
+  }
+
+  status_of(@holds().filter(hold => hold.cow == cow), at)
+}
+
+// Returns the hold of every dose and birth.
+pub fn Farm.holds(self) -> List<Hold> { @entries.filter_map((id, entry) => @hold_of(id, entry)) }
+
+fn Farm.hold_of(self, id: Name, entry: Entry) -> Hold? {
+  (cow, cause) = match entry.event {
+    :dose(cow, medicine) => (cow, Cause.dose(medicine))
+    :birth(cow) => (cow, Cause.birth)
+    :milking(_) | :collection => return none
+  }
+
+  Hold { entry: id, cow, cause, start: entry.at, period: @periods.get(cause) }
+}

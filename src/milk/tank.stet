@@ -1,0 +1,103 @@
+// Follows milk that should have been withheld from the tank into the trucks.
+
+pub module
+
+import ./holds { Hold, Time }
+import ./names { Name }
+
+pub data Collection { id: Name, at: Time }
+
+// The hold's cow was milked into the tank while it applied.
+pub data Breach { milking: Name, at: Time, hold: Hold }
+
+// A collection that carried such milk, with its breaches in order of time.
+pub data Load { collection: Collection, breaches: List<Breach> }
+
+pub data Trace {
+  loads: List<Load>,      // In order of time.
+  in_tank: List<Breach>,  // No truck has come for this milk yet.
+}
+
+// Milk stays in the tank until the next truck, however long after the hold that is. Trucks that
+// come at the same moment share what's there.
+pub spec fn carries(collections: [Collection], truck: Collection, milked_at: Moment) -> Bool {
+  milked_at <= truck.at and not any other in collections { milked_at <= other.at < truck.at }
+}
+
+// Gives each breach to the collection that took its milk.
+pub fn follow(breaches: [Breach], collections: [Collection]) -> Trace {
+  claim every load in result.loads {
+    collections.has(load.collection) and load.breaches.size > 0 and every breach in load.breaches {
+      breaches.has(breach) and carries(collections, load.collection, breach.at)
+    }
+  }
+
+  claim every truck in collections {
+    every breach in breaches {
+      if carries(collections, truck, breach.at) {
+        any load in result.loads { load.collection == truck and load.breaches.has(breach) }
+      }
+    }
+  }
+
+  claim every breach: Breach {
+    result.in_tank.has(breach)
+      == (breaches.has(breach) and every truck in collections { truck.at < breach.at })
+  }
+
+  // The names break ties, so that a trace doesn't depend on the order of entry.
+  trucks = collections.sorted_by(truck => (truck.at, truck.id))
+  milk =
+    breaches.sorted_by(breach => (breach.at, breach.milking, breach.hold.cow, breach.hold.entry))
+
+  var loads = List<Load>()
+  for done, truck in trucks {
+    invariant every earlier in trucks[..done] {
+      every breach in milk {
+        if carries(trucks, earlier, breach.at) {
+          any load in loads { load.collection == earlier and load.breaches.has(breach) }
+        }
+      }
+    }
+
+    carried = carried_by(truck, trucks, milk)
+    if not carried.is_empty() { loads.push(Load { collection: truck, breaches: carried }) }
+  }
+
+  Trace { loads, in_tank: milk[count_collected(milk, trucks)..] }
+}
+
+spec fn trucks_in_order(trucks: [Collection]) -> Bool {
+  every i in 0..trucks.size {
+    every j in 0..i { trucks[j].at <= trucks[i].at }
+  }
+}
+
+spec fn milk_in_order(milk: [Breach]) -> Bool {
+  every i in 0..milk.size {
+    every j in 0..i { milk[j].at <= milk[i].at }
+  }
+}
+
+// Returns the breaches since the truck before this one.
+fn carried_by(truck: Collection, trucks: [Collection], milk: [Breach]) -> List<Breach> {
+  proved require trucks_in_order(trucks) and milk_in_order(milk)
+  claim every breach: Breach {
+    result.has(breach) == (milk.has(breach) and carries(trucks, truck, breach.at))
+  }
+
+  earlier = trucks[..trucks.partition_point(other => other.at < truck.at)]
+  copy milk[count_collected(milk, earlier)..milk.partition_point(breach => breach.at <= truck.at)]
+}
+
+// Returns how many of the breaches have left the tank once all of these trucks have come.
+fn count_collected(milk: [Breach], trucks: [Collection]) -> Size {
+  proved require trucks_in_order(trucks) and milk_in_order(milk)
+  claim result <= milk.size
+  claim every i in 0..milk.size {
+    (i < result) == any truck in trucks { milk[i].at <= truck.at }
+  }
+
+  last = trucks.last() else return 0
+  milk.partition_point(breach => breach.at <= last.at)
+}

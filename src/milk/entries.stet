@@ -8,8 +8,8 @@ import ./names { Name }
 pub type Event =
   | dose(cow: Name, medicine: Name)
   | birth(cow: Name)
-  | milking(cows: List<Name>)  // These cows' milk went into the tank.
-  | collection                 // A truck emptied the tank.
+  | milking(cows: Set<Name>)  // These cows' milk went into the tank.
+  | collection                // A truck emptied the tank.
 
 // `at` is when the event happened. When it was entered makes no difference, so that isn't kept.
 pub data Entry { at: Time, event: Event }

@@ -5,23 +5,27 @@
 
 pub module
 
+part tracing
+
 import ./entries { Entry }
 import ./holds { Cause, Hold, Period, Time, is_within }
 import ./names { Name }
 import ./status { Status, is_before, status_of }
+import ./tank { Breach, Collection, Trace, carries, follow }
 
 pub type Farm {
   pub readonly periods: Map<Cause, Period>,
   pub readonly entries: Map<Name, Entry>,  // By an id that the caller chooses.
 }
 
-pub type Refusal = id_in_use(Name) | no_such_entry(Name)
+pub type Refusal = id_in_use(Name) | no_such_entry(Name) | not_dose_or_birth(Name)
 
 Refusal is Shown {
   fn text(self) -> Text {
     match self {
       :id_in_use(id) => "there's already an entry {id}"
       :no_such_entry(id) => "there's no entry {id}"
+      :not_dose_or_birth(id) => "entry {id} isn't a dose or a birth"
     }
   }
 }

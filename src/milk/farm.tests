@@ -1,4 +1,4 @@
-import ./samples { birth, dose, hour, hours, milking }
+import ./samples { birth, collection, dose, hour, hours, milking }
 
 // Returns a farm with these entries, where penicillin's period is 48 hours and a birth's is 96.
 fn farm_with(entries: [(Str, Entry)]) -> Farm {
@@ -60,4 +60,65 @@ test "an id can't be used twice, and only what's there can be corrected or cance
   expect farm.correct(Name("d2"), birth(0, "bella")) fails :no_such_entry(_)
   expect farm.cancel(Name("d2")) fails :no_such_entry(_)
   expect farm == before
+}
+
+fn named(trace: Trace) -> Text { trace.loads.map(load => load.collection.id.key).join(" ") }
+
+// Daisy is milked before every truck but c3. No dose has been entered yet.
+fn milked_farm() -> Farm {
+  farm_with([
+    ("m1", milking(6, "daisy bella")),
+    ("c1", collection(12)),
+    ("m2", milking(18, "daisy bella")),
+    ("c2", collection(24)),
+    ("m3", milking(30, "bella")),
+    ("c3", collection(36)),
+    ("m4", milking(54, "daisy bella")),
+    ("c4", collection(72)),
+    ("m5", milking(78, "daisy bella")),
+    ("c5", collection(84)),
+    ("m6", milking(90, "daisy")),
+  ])
+}
+
+test "a late dose names the trucks that carried her milk, and no others" {
+  var farm = milked_farm()
+  expect named(farm.trace()) == ""
+
+  // The hold lasts from 10 to 58. c1 and c3 came during it without that milk, and c4 came after it.
+  farm.record(Name("late"), dose(10, "daisy", "penicillin"))
+  expect named(farm.trace()) == "c2 c4"
+  expect farm.trace_entry(Name("late")) == farm.trace()
+  expect farm.trace().in_tank.is_empty()
+}
+
+test "an unknown period affects all her later milk, until it's supplied" {
+  var farm = milked_farm()
+  farm.record(Name("late"), dose(10, "daisy", "new"))
+  expect named(farm.trace()) == "c2 c4 c5"
+  expect farm.trace().in_tank.map(breach => breach.milking) == [Name("m6")]
+  farm.set_period(:dose(Name("new")), hours(44))
+  expect named(farm.trace()) == "c2"
+}
+
+test "one entry's trace leaves out other holds, but not the trucks that they share" {
+  var farm = milked_farm()
+  farm.record(Name("b1"), birth(-60, "bella"))
+  farm.record(Name("late"), dose(10, "daisy", "penicillin"))
+  expect named(farm.trace()) == "c1 c2 c3 c4"
+  expect named(farm.trace_entry(Name("b1"))) == "c1 c2 c3"
+  expect named(farm.trace_entry(Name("late"))) == "c2 c4"
+  expect farm.trace_entry(Name("m1")) fails :not_dose_or_birth(_)
+  expect farm.trace_entry(Name("nothing")) fails :no_such_entry(_)
+}
+
+test "a corrected collection or milking moves the blame" {
+  var farm = milked_farm()
+  farm.record(Name("late"), dose(10, "daisy", "penicillin"))
+  farm.cancel(Name("c2"))
+  expect named(farm.trace()) == "c3 c4"
+  farm.record(Name("forgotten"), collection(60))
+  expect named(farm.trace()) == "c3 forgotten"
+  farm.correct(Name("m2"), milking(18, "bella"))
+  expect named(farm.trace()) == "forgotten"
 }

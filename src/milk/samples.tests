@@ -27,7 +27,7 @@ pub fn birth(at: Int, cow: Str) -> Entry { Entry { at: hour(at), event: :birth(N
 
 // `cows` has their names, with spaces between.
 pub fn milking(at: Int, cows: Str) -> Entry {
-  Entry { at: hour(at), event: :milking(cows.words().map(cow => Name(cow))) }
+  Entry { at: hour(at), event: :milking(Set.of(cows.words().map(cow => Name(cow)))) }
 }
 
 pub fn collection(at: Int) -> Entry { Entry { at: hour(at), event: :collection } }

@@ -18,6 +18,10 @@ pub data Trace {
   in_tank: List<Breach>,  // No truck has come for this milk yet.
 }
 
+pub spec fn Trace.names(self, id: Name) -> Bool {
+  any load in @loads { load.collection.id == id }
+}
+
 // Milk stays in the tank until the next truck, however long after the hold that is. Trucks that
 // come at the same moment share what's there.
 pub spec fn carries(collections: [Collection], truck: Collection, milked_at: Moment) -> Bool {

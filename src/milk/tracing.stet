@@ -1,0 +1,171 @@
+// Finds the milkings that broke a hold, and the collections that they affect.
+
+part of farm
+
+// Whether the truck came for milk that entered the tank at `milked_at`, with no other before it.
+pub spec fn Farm.takes(self, truck: Entry, milked_at: Moment) -> Bool {
+  truck.event is :collection and milked_at <= truck.at and not any _, other in @entries {
+    other.event is :collection and milked_at <= other.at < truck.at
+  }
+}
+
+// Whether the milking put milk in the tank that the source, a dose or a birth, withheld.
+pub spec fn Farm.spoils(self, source: Entry, milking: Entry) -> Bool {
+  milking.event is :milking(cows) and any cow in cows { @withholds(source, cow, milking.at) }
+}
+
+// Whether the entry with this id is a collection that carried milk that the source withheld.
+pub spec fn Farm.affects(self, source: Entry, id: Name) -> Bool {
+  @entries.get(id) is some(truck)
+    and any _, milking in @entries { @spoils(source, milking) and @takes(truck, milking.at) }
+}
+
+// Finds all the milk that should have been withheld, and the collections that carried it.
+pub fn Farm.trace(self) -> Trace {
+  claim every id: Name {
+    result.names(id) == any _, source in @entries { @affects(source, id) }
+  }
+
+  holds = @holds()
+  prove every hold in holds {
+    @entries.get(hold.entry) is some(source) and @hold_of(hold.entry, source) == hold
+  }
+
+  prove every hold in holds {
+    every id: Name { @affects_by(hold, id) == @affects(@entries[hold.entry], id) }
+  }
+
+  prove every key, source in @entries {
+    every id: Name {
+      if @affects(source, id) {
+        @hold_of(key, source) is some(hold) and holds.has(hold) and @affects_by(hold, id)
+      }
+    }
+  }
+
+  @trace_holds(holds)
+}
+
+// Does the same for just one dose or birth, such as one that was entered late. It names a
+// collection even if another hold affects it too.
+pub fn Farm.trace_entry(self, source: Name) -> Trace fails Refusal {
+  claim succeeds == (@entries.get(source) is some(entry) and entry.event is :dose(_, _) | :birth(_))
+  claim if succeeds {
+    every id: Name { result.names(id) == @affects(@entries[source], id) }
+  }
+
+  entry = @entries.get(source) else fail :no_such_entry(source)
+  hold = @hold_of(source, entry) else fail :not_dose_or_birth(source)
+  @trace_holds([hold])
+}
+
+fn Farm.trace_holds(self, holds: [Hold]) -> Trace {
+  claim every id: Name {
+    result.names(id) == any hold in holds { @affects_by(hold, id) }
+  }
+
+  breaches = @breaches(holds)
+  collections = @collections()
+  trace = follow(breaches, collections)
+  prove every truck in collections {
+    every at: Moment {
+      carries(collections, truck, at) == @takes(@entries[truck.id], at)
+    }
+  }
+
+  prove every load in trace.loads {
+    holds.has(load.breaches[0].hold) and @affects_by(load.breaches[0].hold, load.collection.id)
+  }
+
+  prove every hold in holds {
+    every id, entry in @entries {
+      if breaks(hold, entry) { breaches.has(Breach { milking: id, at: entry.at, hold }) }
+    }
+  }
+
+  trace
+}
+
+// Whether the entry is a milking of the hold's cow that the hold covers.
+spec fn breaks(hold: Hold, entry: Entry) -> Bool {
+  entry.event is :milking(cows) and cows.has(hold.cow) and hold.covers(entry.at)
+}
+
+spec fn Farm.affects_by(self, hold: Hold, id: Name) -> Bool {
+  @entries.get(id) is some(truck)
+    and any _, milking in @entries { breaks(hold, milking) and @takes(truck, milking.at) }
+}
+
+spec fn Farm.is_breach(self, breach: Breach) -> Bool {
+  @entries.get(breach.milking) is some(entry)
+    and entry.at == breach.at
+    and breaks(breach.hold, entry)
+}
+
+// Returns a breach for each of these holds and each milking that breaks it.
+fn Farm.breaches(self, holds: [Hold]) -> List<Breach> {
+  claim every breach: Breach {
+    result.has(breach) == (holds.has(breach.hold) and @is_breach(breach))
+  }
+
+  by_cow = holds.group_by(hold => hold.cow)
+  prove every hold: Hold { is_listed(by_cow, hold) == holds.has(hold) }
+  var breaches = List<Breach>()
+  for milking, entry in @entries {
+    invariant every breach: Breach {
+      breaches.has(breach)
+        == (holds.has(breach.hold) and @is_breach(breach) and not _rest.has(breach.milking))
+    }
+
+    :milking(cows) = entry.event else continue
+    broken = holds_on(cows, entry.at, by_cow)
+    breaches += broken.map(hold => Breach { milking, at: entry.at, hold })
+  }
+
+  breaches
+}
+
+spec fn is_listed(by_cow: Map<Name, List<Hold>>, hold: Hold) -> Bool {
+  by_cow.get(hold.cow) is some(hers) and hers.has(hold)
+}
+
+// Returns the holds that apply to any of these cows at that time.
+fn holds_on(cows: Set<Name>, at: Time, by_cow: Map<Name, List<Hold>>) -> List<Hold> {
+  proved require every cow, hers in by_cow {
+    every hold in hers { hold.cow == cow }
+  }
+
+  claim every hold: Hold {
+    result.has(hold) == (is_listed(by_cow, hold) and cows.has(hold.cow) and hold.covers(at))
+  }
+
+  var holds = List<Hold>()
+  for cow in cows {
+    invariant every hold: Hold {
+      holds.has(hold)
+        == (is_listed(by_cow, hold)
+          and cows.has(hold.cow)
+          and hold.covers(at)
+          and not _rest.has(hold.cow))
+    }
+
+    if by_cow.get(cow) is some(hers) { holds += hers.filter(hold => hold.covers(at)) }
+  }
+
+  holds
+}
+
+fn Farm.collections(self) -> List<Collection> {
+  claim every truck: Collection {
+    result.has(truck)
+      == (@entries.get(truck.id) is some(entry)
+        and entry.event is :collection
+        and entry.at == truck.at)
+  }
+
+  @entries.filter_map((id, entry) => if entry.event is :collection {
+    Collection { id, at: entry.at }
+  } else {
+    none
+  })
+}

@@ -1,0 +1,123 @@
+// Reads the command's two files, the periods and the journal. README.md describes them.
+//
+// A line that can't be understood fails the whole file, since skipping a dose would clear a cow.
+
+import time
+import unicode
+import ./milk/entries { Entry, Event }
+import ./milk/farm { Farm, Refusal }
+import ./milk/holds { Cause, Period, Time }
+import ./milk/names { Name }
+
+pub data BadLine { number: Int, message: Text }
+
+type Problem =
+  | expected(layout: Text)
+  | bad_name(Text)
+  | bad_time(Text)
+  | bad_period(Text)
+  | repeated_period
+  | stray_carriage_return
+
+Problem is Shown {
+  fn text(self) -> Text {
+    match self {
+      :expected(layout) => "expected {layout}"
+      :bad_name(word) => "'{word}' isn't a name, which has only letters, digits and - _ . /"
+      :bad_time(word) => "'{word}' isn't a time such as 2027-01-06T05:30:00+01:00"
+      :bad_period(word) => "'{word}' isn't a period such as 96h or 4d, of 0 to 10,000 years"
+      :repeated_period => "an earlier line already gives this period"
+      :stray_carriage_return => "lines have to end in LF or CR LF"
+    }
+  }
+}
+
+pub fn read_periods(text: Str, edit farm: Farm) fails BadLine {
+  each_line(text, words => {
+    (cause, period) = match words {
+      ["birth", period] => (Cause.birth, period)
+      ["medicine", medicine, period] => (Cause.dose(parse_name(medicine)), period)
+      else => fail Problem.expected("'birth PERIOD' or 'medicine NAME PERIOD'")
+    }
+
+    // If the later line simply won, a forgotten duplicate could shorten a hold.
+    if farm.periods.has(cause) { fail Problem.repeated_period }
+    farm.set_period(cause, parse_period(period))
+  })
+}
+
+pub fn read_journal(text: Str, edit farm: Farm) fails BadLine {
+  each_line(text, words => match words {
+    ["cancel", id] => farm.cancel(parse_name(id))
+    ["cancel", ..] => fail Problem.expected("'cancel ID'")
+    ["correct", ..] => {
+      (id, entry) = parse_entry(words[1..])
+      farm.correct(id, entry)
+    }
+    else => {
+      (id, entry) = parse_entry(words)
+      farm.record(id, entry)
+    }
+  })
+}
+
+// Passes on the words of each line that isn't blank or a comment.
+fn each_line(text: Str, handle: fn([Str]) fails Problem | Refusal) fails BadLine {
+  for index, line in text.lines() {
+    {
+      // In a file whose lines end in CR alone, one comment would hide all that follows it.
+      if line.has('\r') { fail Problem.stray_carriage_return }
+      words = line.words().list()
+      if words.first() is some(first) and not first.starts_with("#") { handle(words) }
+    } catch problem {
+      fail BadLine { number: index + 1, message: "{problem}" }
+    }
+  }
+}
+
+fn parse_entry(words: [Str]) -> (Name, Entry) {
+  event: Event = match words {
+    ["dose", _, _, cow, medicine] => :dose(parse_name(cow), parse_name(medicine))
+    ["dose", ..] => fail Problem.expected("'dose ID TIME COW MEDICINE'")
+    ["birth", _, _, cow] => :birth(parse_name(cow))
+    ["birth", ..] => fail Problem.expected("'birth ID TIME COW'")
+    ["milking", _, _, _, ..] => :milking(Set.of(words[3..].map(cow => parse_name(cow))))
+    ["milking", ..] => fail Problem.expected("'milking ID TIME COW...'")
+    ["collection", _, _] => :collection
+    ["collection", ..] => fail Problem.expected("'collection ID TIME'")
+    else => fail Problem.expected("a dose, birth, milking or collection")
+  }
+
+  (parse_name(words[1]), Entry { at: parse_time(words[2]), event })
+}
+
+// Other marks are refused so that "daisy,bella" can't pass for one cow who has no holds.
+fn parse_name(word: Str) -> Name {
+  if not word.chars.all(is_name_char) { fail Problem.bad_name(word) }
+  Name(word)
+}
+
+// Accepts the letters, accents and digits of any script, and a few marks that ear tags use.
+fn is_name_char(char: Char) -> Bool {
+  if char is 'a'..='z' | 'A'..='Z' | '0'..='9' | '-' | '_' | '.' | '/' { return true }
+  is_visible =
+    unicode.is_printable(char) and not char.is_space() and not unicode.is_default_ignorable(char)
+  is_visible and not unicode.is_punctuation_or_symbol(char)
+}
+
+fn parse_time(word: Str) -> Time {
+  moment = time.parse(word) else fail Problem.bad_time(word)
+  Time.of(moment) else fail Problem.bad_time(word)
+}
+
+// Only hours and days are accepted, since "6m" could mean six milkings or months, and not minutes.
+fn parse_period(word: Str) -> Period {
+  is_hours_or_days = word.bytes.all(byte => byte is '0'..='9' | '.' | 'd' | 'h')
+  if is_hours_or_days
+      and time.parse_duration(word) is some(length)
+      and Period.of(length) is some(period) {
+    return period
+  }
+
+  fail Problem.bad_period(word)
+}

@@ -1,0 +1,102 @@
+import ./milk/samples { birth, collection, dose, hours, milking }
+
+fn periods(text: Str) -> Map<Cause, Period> {
+  var farm = Farm()
+  read_periods(text, edit farm)
+  farm.periods
+}
+
+fn journal(text: Str) -> Map<Name, Entry> {
+  var farm = Farm()
+  read_journal(text, edit farm)
+  farm.entries
+}
+
+fn journal_error(text: Str) -> Text {
+  _ = journal(text) catch bad { return "{bad.number}: {bad.message}" }
+  "none"
+}
+
+test "periods are in hours or days" {
+  read = periods(
+    "\u{feff}# From the labels\r\nbirth 4d\r\n\r\n  medicine\tPen-G  1d12h\nmedicine salve 0h"
+  )
+  expect read.size == 3
+  expect read[:birth] == hours(96)
+  expect read[:dose(Name("pen-g"))] == hours(36)
+  expect read[:dose(Name("salve"))] == hours(0)
+}
+
+test "a period that's unclear, negative or too long is refused" {
+  period = each("4", "6m", "-1h", "h", "4 d", "4days", "3652426d", "99999999999999999999d", "")
+  expect periods("\nbirth {period}") fails BadLine { number: 2, .. }
+}
+
+test "a medicine can't have two periods" {
+  expect periods("medicine a 9d\nmedicine A 1d") fails BadLine {
+    number: 2,
+    message: "an earlier line already gives this period",
+  }
+}
+
+test "each kind of entry is read, with any offset from UTC" {
+  text = """
+    dose d1 2027-01-01T01:00:00Z Daisy Pen-G
+    birth b1 2027-01-01T15:00:00+13:00 Zoë
+    milking m1 2026-12-31T22:00:00-05:00 daisy गौरी DAISY 840/17
+    collection c1 2027-01-01T04:00:00Z
+    """
+  expect journal(text) == Map.of_pairs([
+    (Name("d1"), dose(1, "daisy", "pen-g")),
+    (Name("b1"), birth(2, "zoë")),
+    (Name("m1"), milking(3, "daisy गौरी 840/17")),
+    (Name("c1"), collection(4)),
+  ])
+}
+
+test "later lines correct and cancel earlier ones" {
+  text = """
+    dose d1 2027-01-01T01:00:00Z daisy pen
+    collection c1 2027-01-01T04:00:00Z
+    correct dose d1 2027-01-01T02:00:00Z bella pen
+    cancel c1
+    """
+  expect journal(text) == Map.of_pairs([(Name("d1"), dose(2, "bella", "pen"))])
+}
+
+const noon = "2027-01-01T12:00:00Z"
+
+test "a mistake is reported with its line" {
+  expect journal_error("#\ndoze d1 {noon} a b")
+    == "2: expected a dose, birth, milking or collection"
+  expect journal_error("correct") == "1: expected a dose, birth, milking or collection"
+  expect journal_error("dose d1 {noon} a b c") == "1: expected 'dose ID TIME COW MEDICINE'"
+  expect journal_error("birth b1 {noon} a b") == "1: expected 'birth ID TIME COW'"
+  expect journal_error("milking m1 {noon}") == "1: expected 'milking ID TIME COW...'"
+  expect journal_error("collection {noon}") == "1: expected 'collection ID TIME'"
+  expect journal_error("cancel a b") == "1: expected 'cancel ID'"
+  expect journal_error("cancel d1") == "1: there's no entry d1"
+  expect journal_error("correct collection c1 {noon}") == "1: there's no entry c1"
+  expect journal_error("collection c1 {noon}\nbirth C1 {noon} a")
+    == "2: there's already an entry c1"
+  expect journal_error("# Old Mac\rbirth b1 {noon} a") == "1: lines have to end in LF or CR LF"
+}
+
+test "a time needs a real date and an offset" {
+  at = each("2027-01-01", "2027-01-01T12:00:00", "2027-02-29T12:00:00Z")
+  expect journal_error("collection c1 {at}")
+    == "1: '{at}' isn't a time such as 2027-01-06T05:30:00+01:00"
+}
+
+test "a stray mark can't turn a cow into another" {
+  cows = each("daisy,bella", "daisy;", "daisy\u{a0}bella", "daisy\u{200b}", "#daisy")
+  expect journal_error("milking m1 {noon} {cows}")
+    == "1: '{cows}' isn't a name, which has only letters, digits and - _ . /"
+}
+
+test "a damaged journal is read or refused, without a panic" (position: u8, byte: u8?) {
+  var bytes = copy "dose d {noon} a b\ncorrect milking d {noon} a\ncancel d".bytes
+  index = position % bytes.size
+  if byte is some(new) { bytes[index] = new } else { bytes.truncate(index) }
+  _ = journal_error(bytes.utf8_lossy())
+}

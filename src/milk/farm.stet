@@ -113,8 +113,29 @@ pub fn Farm.status(self, cow: Name, at: Time) -> Status {
   status_of(@holds().filter(hold => hold.cow == cow), at)
 }
 
+// Returns the status of every cow that an entry names, in order of their names. For a large herd,
+// this is much quicker than asking about each.
+pub fn Farm.herd_status(self, at: Time) -> List<(Name, Status)> {
+  by_cow = @holds().group_by(hold => hold.cow)
+  @cows().keys().sorted().map(cow => (cow, status_of(by_cow.get(cow) else [], at)))
+}
+
+// Returns every cow that an entry names.
+pub fn Farm.cows(self) -> Set<Name> {
+  var cows = Set<Name>()
+  for _, entry in @entries {
+    match entry.event {
+      :dose(cow, _) | :birth(cow) => cows.add(cow)
+      :milking(milked) => cows.add_all(milked)
+      :collection => {}
+    }
+  }
+
+  cows
+}
+
 // Returns the hold of every dose and birth.
-pub fn Farm.holds(self) -> List<Hold> { @entries.filter_map((id, entry) => @hold_of(id, entry)) }
+fn Farm.holds(self) -> List<Hold> { @entries.filter_map((id, entry) => @hold_of(id, entry)) }
 
 fn Farm.hold_of(self, id: Name, entry: Entry) -> Hold? {
   (cow, cause) = match entry.event {

@@ -124,6 +124,18 @@ test "a cow's status agrees with waiting hour by hour" (steps: List<Step>, cow: 
   }
 }
 
+test "the herd's status has each recorded cow's own" (steps: List<Step>, now: Hour) {
+  (farm, model) = play(steps)
+  cows = Cow.all.filter(cow => model.rows.any(row => match row.fact {
+    :treated(treated, _) => treated == cow
+    :milked(first, second) => first == cow or second == cow
+    :collected => false
+  }))
+
+  names = cows.map(cow => Name(cow.name)).sorted()
+  expect farm.herd_status(hour(now)) == names.map(name => (name, farm.status(name, hour(now))))
+}
+
 test "the order of entry changes no answer" (steps: List<Step>, cow: Cow, now: Hour) {
   (farm, model) = play(steps)
   var backward = Farm()

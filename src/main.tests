@@ -1,0 +1,72 @@
+// These tests run the real main on a simulated machine.
+import server/scenarios { CommandResult, run_command, write_file }
+
+const periods = "birth 4d\nmedicine pen 48h\n"
+const journal = """
+  birth b1 2027-01-01T00:00:00Z Bella
+  milking m1 2027-01-02T06:00:00Z daisy clover
+  collection c1 2027-01-02T09:00:00Z
+  dose d1 2027-01-02T12:00:00Z bella pen
+  dose d2 2027-01-02T12:00:00+01:00 clover mystery
+  """
+
+fn with_files(scene: fn()) {
+  scenarios.run(main, autostart: false, files: [("periods", periods), ("journal", journal)], scene)
+}
+
+fn prints(text: Str) -> CommandResult { CommandResult { stdout: "{text}\n" } }
+
+fn refuses(exit_code: u8, message: Str) -> CommandResult {
+  CommandResult { exit_code, stderr: "milk: {message}\n" }
+}
+
+test "status says when each cow is clear, and why" with scenarios {
+  expected = """
+    bella: HELD until 2027-01-05T00:00:00Z, by birth b1
+      birth b1 from 2027-01-01T00:00:00Z until 2027-01-05T00:00:00Z
+      dose d1 (pen) from 2027-01-02T12:00:00Z until 2027-01-04T12:00:00Z
+    clover: HELD until its period is known, by dose d2 (mystery)
+      dose d2 (mystery) from 2027-01-02T11:00:00Z until its period is known
+    daisy: clear
+    """
+  with_files(() => {
+    expect run_command("status periods journal --at 2027-01-03T00:00:00Z") == prints(expected)
+  })
+}
+
+test "status answers for one cow, but not for a name that it's never seen" with scenarios {
+  with_files(() => {
+    expect run_command("status periods journal --cow BELLA --at 2027-01-05T00:00:00Z")
+      == prints("bella: clear, after birth b1 from 2027-01-01T00:00:00Z until 2027-01-05T00:00:00Z")
+    expect run_command("status periods journal --cow bela")
+      == refuses(1, "no entry names the cow bela")
+  })
+}
+
+test "status is for now, unless a time is given" with scenarios {
+  with_files(() => {
+    now = Clock.now()
+    write_file("journal", "birth b1 {now - 95h} bella\nbirth b2 {now - 97h} daisy")
+    lines = run_command("status periods journal").stdout.lines().map(line => Text(line))
+    expect lines[0].starts_with("bella: HELD") and lines[2].starts_with("daisy: clear")
+  })
+}
+
+test "a hold that outlasts the calendar isn't shown as ending sooner" with scenarios {
+  with_files(() => {
+    write_file("journal", "birth b1 9999-12-31T00:00:00Z bella")
+    expect run_command("status periods journal --at 9999-12-31T12:00:00Z").stdout
+      .starts_with("bella: HELD until after the year 9999, by birth b1\n")
+  })
+}
+
+test "a bad file gives no answer" with scenarios {
+  with_files(() => {
+    write_file("bad", "\ncancel d9\n")
+    expect run_command("status periods bad") == refuses(1, "bad:2: there's no entry d9")
+    expect run_command("status journal periods")
+      == refuses(1, "journal:1: expected 'birth PERIOD' or 'medicine NAME PERIOD'")
+    expect run_command("status periods gone") == refuses(2, "\"gone\": no such file or folder")
+    expect run_command("status periods journal --at noon").exit_code == 2
+  })
+}

@@ -1,0 +1,38 @@
+// Puts the library's answers into words.
+
+import time
+import ./milk/holds { Hold, Time }
+import ./milk/names { Name }
+import ./milk/status { Status }
+
+pub fn status_text(cow: Name, status: Status) -> Text {
+  match status {
+    :clear(none) => "{cow}: clear\n"
+    :clear(some(last)) => "{cow}: clear, after {hold_text(last)}\n"
+    :held(held) => {
+      var text = "{cow}: HELD {until_text(held.deciding)}, by {cause_text(held.deciding)}\n"
+      for hold in held.holds { text += "  {hold_text(hold)}\n" }
+      text
+    }
+  }
+}
+
+fn hold_text(hold: Hold) -> Text {
+  "{cause_text(hold)} from {time_text(hold.start)} {until_text(hold)}"
+}
+
+fn cause_text(hold: Hold) -> Text {
+  match hold.cause {
+    :birth => "birth {hold.entry}"
+    :dose(medicine) => "dose {hold.entry} ({medicine})"
+  }
+}
+
+fn until_text(hold: Hold) -> Text {
+  end = hold.end() else return "until its period is known"
+
+  // A timestamp would show a later year as 9999, which is too early.
+  if Time.of(end) is some(at) { "until {time_text(at)}" } else { "until after the year 9999" }
+}
+
+fn time_text(at: Time) -> Text { "{time.Timestamp.of(at)}" }

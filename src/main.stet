@@ -4,7 +4,7 @@ import io
 import system
 import time
 import ./files
-import ./milk/farm { Farm }
+import ./milk/farm { Farm, Refusal }
 import ./milk/holds { Time }
 import ./milk/names { Name }
 import ./report
@@ -12,14 +12,20 @@ import ./report
 // Tracks the withholding of milk, from a file of periods and a journal.
 type Command =
   | status(periods: cli.File, journal: cli.File, StatusOptions)  // say when each cow is clear
+  | trace(periods: cli.File, journal: cli.File, TraceOptions)    // name the affected collections
 
 data StatusOptions {
   at: time.Timestamp?,  // ask about this time, and not now
   cow: Text?,           // ask about this cow alone
 }
 
+data TraceOptions {
+  entry: Text?,  // follow this dose or birth alone
+}
+
 Command is cli.Cli
 StatusOptions is cli.Cli { at as "--at TIME", cow as "--cow NAME" }
+TraceOptions is cli.Cli { entry as "--entry ID" }
 
 // A mistake in a file or in the question.
 type Mistake { message: Text }
@@ -37,7 +43,7 @@ fn load(periods: cli.File, journal: cli.File) -> Farm {
   farm
 }
 
-fn status(farm: Farm, options: StatusOptions) -> Text {
+fn answer_status(farm: Farm, options: StatusOptions) -> Text {
   at = Time.of(options.at?.moment() else Clock.now())
     else fail Mistake { message: "the time isn't in the years 0 to 9999" }
   typed = options.cow
@@ -51,9 +57,15 @@ fn status(farm: Farm, options: StatusOptions) -> Text {
   report.status_text(cow, farm.status(cow, at))
 }
 
+fn answer_trace(farm: Farm, options: TraceOptions) -> Text {
+  id = options.entry else return report.trace_text(farm.trace())
+  report.trace_text(farm.trace_entry(Name(id)))
+}
+
 fn answer(command: Command) -> Text {
   match command {
-    :status(periods, journal, options) => status(load(periods, journal), options)
+    :status(periods, journal, options) => answer_status(load(periods, journal), options)
+    :trace(periods, journal, options) => answer_trace(load(periods, journal), options)
   }
 }
 
@@ -62,6 +74,7 @@ fn main() -> u8 {
   text = answer(command) catch e {
     return match e {
       Mistake(mistake) => io.report(1, "milk: {system.unquoted_line(mistake.message)}")
+      Refusal(refusal) => io.report(1, "milk: {system.unquoted_line("{refusal}")}")
       io.Error(error) => io.report(2, "milk: {error}")
     }
   }

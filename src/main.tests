@@ -70,3 +70,40 @@ test "a bad file gives no answer" with scenarios {
     expect run_command("status periods journal --at noon").exit_code == 2
   })
 }
+
+test "trace names the collections that a late dose affects, until it's canceled" with scenarios {
+  with_files(() => {
+    expect run_command("trace periods journal") == prints("0 collections affected")
+
+    late = """
+      {journal}
+      milking m2 2027-01-02T18:00:00Z daisy clover
+      dose late 2027-01-01T00:00:00Z daisy pen
+      """
+    write_file("journal", late)
+    by_late = """
+      1 collection affected
+      collection c1 at 2027-01-02T09:00:00Z
+        daisy in milking m1 at 2027-01-02T06:00:00Z, held by dose late (pen) until 2027-01-03T00:00:00Z
+      STILL IN THE TANK
+        daisy in milking m2 at 2027-01-02T18:00:00Z, held by dose late (pen) until 2027-01-03T00:00:00Z
+      """
+    expect run_command("trace periods journal --entry late") == prints(by_late)
+
+    write_file("journal", "{late}\ncancel late")
+    by_rest = """
+      0 collections affected
+      STILL IN THE TANK
+        clover in milking m2 at 2027-01-02T18:00:00Z, held by dose d2 (mystery) until its period is known
+      """
+    expect run_command("trace periods journal") == prints(by_rest)
+  })
+}
+
+test "trace follows only a dose or a birth that's there" with scenarios {
+  with_files(() => {
+    expect run_command("trace periods journal --entry d9") == refuses(1, "there's no entry d9")
+    expect run_command("trace periods journal --entry m1")
+      == refuses(1, "entry m1 isn't a dose or a birth")
+  })
+}

@@ -4,6 +4,7 @@ import time
 import ./milk/holds { Hold, Time }
 import ./milk/names { Name }
 import ./milk/status { Status }
+import ./milk/tank { Breach, Trace }
 
 pub fn status_text(cow: Name, status: Status) -> Text {
   match status {
@@ -15,6 +16,23 @@ pub fn status_text(cow: Name, status: Status) -> Text {
       text
     }
   }
+}
+
+pub fn trace_text(trace: Trace) -> Text {
+  var text = "{trace.loads.size.with_noun("collection", "collections")} affected\n"
+  for load in trace.loads {
+    text += "collection {load.collection.id} at {time_text(load.collection.at)}\n"
+    for breach in load.breaches { text += breach_text(breach) }
+  }
+
+  if not trace.in_tank.is_empty() { text += "STILL IN THE TANK\n" }
+  for breach in trace.in_tank { text += breach_text(breach) }
+  text
+}
+
+fn breach_text(breach: Breach) -> Text {
+  milking = "milking {breach.milking} at {time_text(breach.at)}"
+  "  {breach.hold.cow} in {milking}, held by {cause_text(breach.hold)} {until_text(breach.hold)}\n"
 }
 
 fn hold_text(hold: Hold) -> Text {

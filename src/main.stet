@@ -40,6 +40,10 @@ fn load(periods: cli.File, journal: cli.File) -> Farm {
     fail Mistake { message: "{journal.text()}:{bad.number}: {bad.message}" }
   }
 
+  for cow in farm.never_milked() {
+    io.print_error("milk: warning: {cow} is in no milking, so check how her name is spelled")
+  }
+
   farm
 }
 

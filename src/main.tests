@@ -3,6 +3,7 @@ import server/scenarios { CommandResult, run_command, write_file }
 
 const periods = "birth 4d\nmedicine pen 48h\n"
 const journal = """
+  milking m0 2026-10-01T06:00:00Z bella
   birth b1 2027-01-01T00:00:00Z Bella
   milking m1 2027-01-02T06:00:00Z daisy clover
   collection c1 2027-01-02T09:00:00Z
@@ -105,5 +106,16 @@ test "trace follows only a dose or a birth that's there" with scenarios {
     expect run_command("trace periods journal --entry d9") == refuses(1, "there's no entry d9")
     expect run_command("trace periods journal --entry m1")
       == refuses(1, "entry m1 isn't a dose or a birth")
+  })
+}
+
+test "a dose for a misspelled cow gets a warning" with scenarios {
+  with_files(() => {
+    write_file("journal", "{journal}\ndose late 2027-01-01T00:00:00Z dasy pen")
+    warning = "milk: warning: dasy is in no milking, so check how her name is spelled\n"
+    expect run_command("trace periods journal --entry late")
+      == CommandResult { stdout: "0 collections affected\n", stderr: warning }
+    expect run_command("status periods journal --cow daisy --at 2027-01-02T00:00:00Z")
+      == CommandResult { stdout: "daisy: clear\n", stderr: warning }
   })
 }

@@ -134,6 +134,17 @@ pub fn Farm.cows(self) -> Set<Name> {
   cows
 }
 
+// Returns the cows that have a dose or a birth but are in no milking, in order of their names. A
+// misspelled name shows up here, while the cow that was meant passes for clear.
+pub fn Farm.never_milked(self) -> List<Name> {
+  var milked = Set<Name>()
+  for _, entry in @entries {
+    if entry.event is :milking(cows) { milked.add_all(cows) }
+  }
+
+  @cows().difference(milked).keys().sorted()
+}
+
 // Returns the hold of every dose and birth.
 fn Farm.holds(self) -> List<Hold> { @entries.filter_map((id, entry) => @hold_of(id, entry)) }
 

@@ -10,7 +10,7 @@ part tracing
 import ./entries { Entry }
 import ./holds { Cause, Hold, Period, Time, is_within }
 import ./names { Name }
-import ./status { Status, is_before, status_of }
+import ./status { Status, is_before, is_held, status_of }
 import ./tank { Breach, Collection, Trace, carries, follow }
 
 pub type Farm {
@@ -100,24 +100,60 @@ pub spec fn Farm.is_withheld(self, cow: Name, at: Moment) -> Bool {
   any _, entry in @entries { @withholds(entry, cow, at) }
 }
 
-// Says whether the cow's milk may enter the tank at that time, and if not, when it may and why.
-pub fn Farm.status(self, cow: Name, at: Time) -> Status {
-  claim (result is :held(_)) == @is_withheld(cow, at)
-  claim if result is :held(held) {
-    (if held.until() is some(end) { at < end and not @is_withheld(cow, end) })
+// Whether the status is right: she's held just when some entry withholds her milk, and then until
+// the first moment at which none does.
+pub spec fn Farm.is_status(self, status: Status, cow: Name, at: Moment) -> Bool {
+  match status {
+    :clear(_) => not @is_withheld(cow, at)
+    :held(held) => @is_withheld(cow, at)
+      and (if held.until() is some(end) { at < end and not @is_withheld(cow, end) })
       and every later: Moment {
         if at <= later and is_before(later, held.until()) { @is_withheld(cow, later) }
       }
   }
+}
 
-  status_of(@holds().filter(hold => hold.cow == cow), at)
+// Says whether the cow's milk may enter the tank at that time, and if not, when it may and why.
+pub fn Farm.status(self, cow: Name, at: Time) -> Status {
+  claim @is_status(result, cow, at)
+
+  // A cow who was given a medicine with no known period is never cleared, or promised a time.
+  claim every _, entry in @entries {
+    if entry.event is :dose(dosed, medicine)
+        and dosed == cow
+        and entry.at <= at
+        and not @periods.has(:dose(medicine)) {
+      result is :held(held) and held.until() is none
+    }
+  }
+
+  hers = @holds().filter(hold => hold.cow == cow)
+  prove every moment: Moment { is_held(hers, moment) == @is_withheld(cow, moment) }
+  status_of(hers, at)
 }
 
 // Returns the status of every cow that an entry names, in order of their names. For a large herd,
 // this is much quicker than asking about each.
 pub fn Farm.herd_status(self, at: Time) -> List<(Name, Status)> {
-  by_cow = @holds().group_by(hold => hold.cow)
-  @cows().keys().sorted().map(cow => (cow, status_of(by_cow.get(cow) else [], at)))
+  claim every pair in result { @is_status(pair.1, pair.0, at) }
+
+  holds = @holds()
+  by_cow = holds.group_by(hold => hold.cow)
+  var herd = List<(Name, Status)>()
+  for cow in @cows().keys().sorted() {
+    invariant every pair in herd { @is_status(pair.1, pair.0, at) }
+
+    hers = by_cow.get(cow) else []
+    prove every hold in hers { holds.has(hold) and hold.cow == cow }
+    prove every hold in holds {
+      if hold.cow == cow { hers.has(hold) }
+    }
+
+    prove every moment: Moment { is_held(hers, moment) == @is_withheld(cow, moment) }
+    herd.push((cow, status_of(hers, at)))
+  }
+
+  herd
 }
 
 // Returns every cow that an entry names.

@@ -4,10 +4,7 @@
 
 import time
 import unicode
-import ./milk/entries { Entry, Event }
-import ./milk/farm { Farm, Refusal }
-import ./milk/holds { Cause, Period, Time }
-import ./milk/names { Name }
+import ./milk/milk { Cause, Entry, Event, Farm, Name, Period, Refusal, Time }
 
 pub data BadLine { number: Int, message: Text }
 

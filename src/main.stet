@@ -4,9 +4,7 @@ import io
 import system
 import time
 import ./files
-import ./milk/farm { Farm, Refusal }
-import ./milk/holds { Time }
-import ./milk/names { Name }
+import ./milk/milk { Farm, Name, Refusal, Time }
 import ./report
 
 // Tracks the withholding of milk, from a file of periods and a journal.

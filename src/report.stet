@@ -1,10 +1,7 @@
 // Puts the library's answers into words.
 
 import time
-import ./milk/holds { Hold, Time }
-import ./milk/names { Name }
-import ./milk/status { Status }
-import ./milk/tank { Breach, Trace }
+import ./milk/milk { Breach, Hold, Name, Status, Time, Trace }
 
 pub fn status_text(cow: Name, status: Status) -> Text {
   match status {

@@ -1,7 +1,5 @@
 // What a farm records.
 
-pub module
-
 import ./holds { Time }
 import ./names { Name }
 

@@ -1,9 +1,7 @@
-// One farm with one tank: the library's starting point.
+// One farm with one tank.
 //
 // A Farm keeps only what it's been told, and works out every answer afresh. So a late entry, a
 // correction or a new period counts everywhere at once, and no answer can be stale.
-
-pub module
 
 part tracing
 

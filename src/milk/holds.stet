@@ -1,7 +1,5 @@
 // A hold is the time for which one dose or one birth keeps a cow's milk out of the tank.
 
-pub module
-
 import ./names { Name }
 
 // A moment in the years 0 to 9999, which are those that a timestamp can name.

@@ -1,7 +1,5 @@
 // The names of cows, medicines and entries.
 
-pub module
-
 import unicode
 
 // Names that differ only in case, in the spaces around them or in how an accent was typed are

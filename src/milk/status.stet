@@ -1,7 +1,5 @@
 // Works out from one cow's holds whether she's clear, when she will be, and why.
 
-pub module
-
 import ./holds { Hold, Time }
 
 pub type Status =

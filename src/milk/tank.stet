@@ -1,7 +1,5 @@
 // Follows milk that should have been withheld from the tank into the trucks.
 
-pub module
-
 import ./holds { Hold, Time }
 import ./names { Name }
 

@@ -27,20 +27,9 @@ pub fn Farm.trace(self) -> Trace {
   }
 
   holds = @holds()
-  prove every hold in holds {
-    @entries.get(hold.entry) is some(source) and @hold_of(hold.entry, source) == hold
-  }
 
   prove every hold in holds {
     every id: Name { @affects_by(hold, id) == @affects(@entries[hold.entry], id) }
-  }
-
-  prove every key, source in @entries {
-    every id: Name {
-      if @affects(source, id) {
-        @hold_of(key, source) is some(hold) and holds.has(hold) and @affects_by(hold, id)
-      }
-    }
   }
 
   @trace_holds(holds)

@@ -22,3 +22,21 @@ SPEC.md leaves these open. Each has the answer that the program gives today.
    came after the hold ended.
 6. A collection with none of that milk is never named.
 7. Correcting or canceling an entry changes that entry alone, and a refused entry changes nothing.
+
+## Other rules
+- A hold covers the very moment of the dose or the birth, and nothing earlier. Milk taken at the
+  very moment that it ends is clear. A period of 0 holds nothing.
+- A day is 24 hours, even when the clocks change.
+- If a later dose or birth is already entered and leaves no gap, it's part of the wait.
+- Of holds that end together, the reason given is the one that began first, and then the first id.
+- A milking has one time, which is when its milk entered the tank. A milking during a hold is
+  accepted, since it happened, and shows up in the trace.
+- A collection empties the tank completely. Two at the same moment share it, so both are named.
+- A trace counts milk under an unknown period as withheld, and says so. It covers every collection
+  that's entered, whatever the clock says.
+- A trace of one dose names a collection even if another hold had already affected it.
+- All kinds of entry share one set of ids. A canceled id can be used again.
+- The periods file may give each period only once.
+- There's no register of cows. The library calls a cow with no holds clear, but the command refuses
+  to answer for one that no entry names. It warns of a cow who has a dose or a birth but is in no
+  milking, since her name may be misspelled.

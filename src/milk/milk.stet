@@ -3,6 +3,9 @@
 
 pub module
 
+// A panic in here would stop the dairy's own program. This covers every module of the library.
+must not panic
+
 import ./entries
 import ./farm
 import ./holds

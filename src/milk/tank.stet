@@ -89,7 +89,8 @@ fn carried_by(truck: Collection, trucks: [Collection], milk: [Breach]) -> List<B
   }
 
   earlier = trucks[..trucks.partition_point(other => other.at < truck.at)]
-  copy milk[count_collected(milk, earlier)..milk.partition_point(breach => breach.at <= truck.at)]
+  poured = milk[..milk.partition_point(breach => breach.at <= truck.at)]
+  copy poured[count_collected(poured, earlier)..]
 }
 
 // Returns how many of the breaches have left the tank once all of these trucks have come.

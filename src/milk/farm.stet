@@ -98,6 +98,19 @@ pub spec fn Farm.is_withheld(self, cow: Name, at: Moment) -> Bool {
   any _, entry in @entries { @withholds(entry, cow, at) }
 }
 
+// Whether the hold is just what a dose or a birth of this farm says: its id, cow, medicine and
+// time, with the period that was supplied for it.
+pub spec fn Farm.has_hold(self, hold: Hold) -> Bool {
+  @entries.get(hold.entry) is some(entry)
+    and hold.start == entry.at
+    and hold.period == @periods.get(hold.cause)
+    and match entry.event {
+      :dose(cow, medicine) => hold.cow == cow and hold.cause == :dose(medicine)
+      :birth(cow) => hold.cow == cow and hold.cause is :birth
+      :milking(_) | :collection => false
+    }
+}
+
 // Whether the status is right: she's held just when some entry withholds her milk, and then until
 // the first moment at which none does.
 pub spec fn Farm.is_status(self, status: Status, cow: Name, at: Moment) -> Bool {
@@ -180,7 +193,11 @@ pub fn Farm.never_milked(self) -> List<Name> {
 }
 
 // Returns the hold of every dose and birth.
-fn Farm.holds(self) -> List<Hold> { @entries.filter_map((id, entry) => @hold_of(id, entry)) }
+fn Farm.holds(self) -> List<Hold> {
+  claim every hold: Hold { result.has(hold) == @has_hold(hold) }
+
+  @entries.filter_map((id, entry) => @hold_of(id, entry))
+}
 
 fn Farm.hold_of(self, id: Name, entry: Entry) -> Hold? {
   (cow, cause) = match entry.event {

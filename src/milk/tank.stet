@@ -20,6 +20,18 @@ pub spec fn Trace.names(self, id: Name) -> Bool {
   any load in @loads { load.collection.id == id }
 }
 
+pub spec fn Trace.lists(self, breach: Breach) -> Bool {
+  @in_tank.has(breach) or any load in @loads { load.breaches.has(breach) }
+}
+
+// Whether the cow's milk from that milking is listed, under a collection or as still in the tank.
+pub spec fn Trace.reports(self, milking: Name, cow: Name) -> Bool {
+  (any breach in @in_tank { breach.milking == milking and breach.hold.cow == cow })
+    or any load in @loads {
+      any breach in load.breaches { breach.milking == milking and breach.hold.cow == cow }
+    }
+}
+
 // Milk stays in the tank until the next truck, however long after the hold that is. Trucks that
 // come at the same moment share what's there.
 pub spec fn carries(collections: [Collection], truck: Collection, milked_at: Moment) -> Bool {
@@ -29,8 +41,9 @@ pub spec fn carries(collections: [Collection], truck: Collection, milked_at: Mom
 // Gives each breach to the collection that took its milk.
 pub fn follow(breaches: [Breach], collections: [Collection]) -> Trace {
   claim every load in result.loads {
-    collections.has(load.collection) and load.breaches.size > 0 and every breach in load.breaches {
-      breaches.has(breach) and carries(collections, load.collection, breach.at)
+    collections.has(load.collection) and load.breaches.size > 0 and every breach: Breach {
+      load.breaches.has(breach)
+        == (breaches.has(breach) and carries(collections, load.collection, breach.at))
     }
   }
 
@@ -45,6 +58,10 @@ pub fn follow(breaches: [Breach], collections: [Collection]) -> Trace {
   claim every breach: Breach {
     result.in_tank.has(breach)
       == (breaches.has(breach) and every truck in collections { truck.at < breach.at })
+  }
+
+  claim every breach in breaches { result.lists(breach) } by {
+    first_truck_carries(collections, breach.at)
   }
 
   // The names break ties, so that a trace doesn't depend on the order of entry.
@@ -67,6 +84,15 @@ pub fn follow(breaches: [Breach], collections: [Collection]) -> Trace {
   }
 
   Trace { loads, in_tank: milk[count_collected(milk, trucks)..] }
+}
+
+// If any truck has come since the milking, the first of them carried its milk.
+proof fn first_truck_carries(collections: [Collection], milked_at: Moment) {
+  claim if any truck in collections { milked_at <= truck.at } {
+    any truck in collections { carries(collections, truck, milked_at) }
+  }
+
+  if collections.size > 0 { first_truck_carries(collections[1..], milked_at) }
 }
 
 spec fn trucks_in_order(trucks: [Collection]) -> Bool {

@@ -20,10 +20,53 @@ pub spec fn Farm.affects(self, source: Entry, id: Name) -> Bool {
     and any _, milking in @entries { @spoils(source, milking) and @takes(truck, milking.at) }
 }
 
+// Whether the breach is true to the entries: its hold is a real one, and covers a real milking of
+// that cow.
+pub spec fn Farm.has_breach(self, breach: Breach) -> Bool {
+  @has_hold(breach.hold) and @is_breach(breach)
+}
+
+// Whether no truck has come since milk entered the tank at `milked_at`.
+pub spec fn Farm.is_uncollected(self, milked_at: Moment) -> Bool {
+  not any _, entry in @entries { entry.event is :collection and milked_at <= entry.at }
+}
+
+// Whether the trace lists just the right breaches under each collection, and as still in the tank.
+// With a source, those are the breaches of that dose or birth alone.
+pub spec fn Farm.is_account(self, trace: Trace, source: Name?) -> Bool {
+  (every load in trace.loads {
+    @entries.get(load.collection.id) is some(truck)
+      and truck.at == load.collection.at
+      and every breach: Breach {
+        load.breaches.has(breach)
+          == (@has_breach(breach) and is_from(breach, source) and @takes(truck, breach.at))
+      }
+  })
+    and every breach: Breach {
+      trace.in_tank.has(breach)
+        == (@has_breach(breach) and is_from(breach, source) and @is_uncollected(breach.at))
+    }
+}
+
+spec fn is_from(breach: Breach, source: Name?) -> Bool {
+  source is none or source == breach.hold.entry
+}
+
 // Finds all the milk that should have been withheld, and the collections that carried it.
 pub fn Farm.trace(self) -> Trace {
   claim every id: Name {
     result.names(id) == any _, source in @entries { @affects(source, id) }
+  }
+
+  claim @is_account(result, none)
+
+  // No withheld milk goes unreported, wherever it is now.
+  claim every id, milking in @entries {
+    every cow: Name {
+      if milking.event is :milking(cows) and cows.has(cow) and @is_withheld(cow, milking.at) {
+        result.reports(id, cow)
+      }
+    }
   }
 
   holds = @holds()
@@ -32,7 +75,26 @@ pub fn Farm.trace(self) -> Trace {
     every id: Name { @affects_by(hold, id) == @affects(@entries[hold.entry], id) }
   }
 
-  @trace_holds(holds)
+  prove every _, source in @entries {
+    every cow: Name {
+      every at: Moment {
+        if @withholds(source, cow, at) {
+          any hold in holds { hold.cow == cow and hold.covers(at) }
+        }
+      }
+    }
+  }
+
+  trace = @trace_holds(holds)
+  prove every hold in holds {
+    every id, milking in @entries {
+      if breaks(hold, milking) {
+        trace.lists(Breach { milking: id, at: milking.at, hold }) and trace.reports(id, hold.cow)
+      }
+    }
+  }
+
+  trace
 }
 
 // Does the same for just one dose or birth, such as one that was entered late. It names a
@@ -43,6 +105,8 @@ pub fn Farm.trace_entry(self, source: Name) -> Trace fails Refusal {
     every id: Name { result.names(id) == @affects(@entries[source], id) }
   }
 
+  claim if succeeds { @is_account(result, source) }
+
   entry = @entries.get(source) else fail :no_such_entry(source)
   hold = @hold_of(source, entry) else fail :not_dose_or_birth(source)
   @trace_holds([hold])
@@ -51,6 +115,24 @@ pub fn Farm.trace_entry(self, source: Name) -> Trace fails Refusal {
 fn Farm.trace_holds(self, holds: [Hold]) -> Trace {
   claim every id: Name {
     result.names(id) == any hold in holds { @affects_by(hold, id) }
+  }
+
+  claim every load in result.loads {
+    @entries.get(load.collection.id) is some(truck)
+      and truck.at == load.collection.at
+      and every breach: Breach {
+        load.breaches.has(breach)
+          == (holds.has(breach.hold) and @is_breach(breach) and @takes(truck, breach.at))
+      }
+  }
+
+  claim every breach: Breach {
+    result.in_tank.has(breach)
+      == (holds.has(breach.hold) and @is_breach(breach) and @is_uncollected(breach.at))
+  }
+
+  claim every breach: Breach {
+    if holds.has(breach.hold) and @is_breach(breach) { result.lists(breach) }
   }
 
   breaches = @breaches(holds)

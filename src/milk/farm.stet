@@ -8,7 +8,7 @@ part tracing
 import ./entries { Entry }
 import ./holds { Cause, Hold, Period, Time, is_within }
 import ./names { Name }
-import ./status { Status, is_before, is_held, status_of }
+import ./status { Status, ends_by, is_before, is_held, is_in_wait, is_over, status_of }
 import ./tank { Breach, Collection, Trace, carries, follow }
 
 pub type Farm {
@@ -124,9 +124,29 @@ pub spec fn Farm.is_status(self, status: Status, cow: Name, at: Moment) -> Bool 
   }
 }
 
+// Whether the reasons given are right. A held cow's are all of her own holds that cover some of her
+// wait, and no others. A clear cow's is the last of her own to have ended, if any has.
+pub spec fn Farm.explains(self, status: Status, cow: Name, at: Moment) -> Bool {
+  match status {
+    :clear(last) => (if last is some(hold) {
+      @has_hold(hold) and hold.cow == cow and is_over(hold, at)
+    })
+      and every other: Hold {
+        if @has_hold(other) and other.cow == cow and is_over(other, at) {
+          last is some(hold) and ends_by(other, hold)
+        }
+      }
+    :held(held) => held.is_decided_by_last() and every hold: Hold {
+      held.holds.has(hold)
+        == (@has_hold(hold) and hold.cow == cow and is_in_wait(hold, at, held.until()))
+    }
+  }
+}
+
 // Says whether the cow's milk may enter the tank at that time, and if not, when it may and why.
 pub fn Farm.status(self, cow: Name, at: Time) -> Status {
   claim @is_status(result, cow, at)
+  claim @explains(result, cow, at)
 
   // A cow who was given a medicine with no known period is never cleared, or promised a time.
   claim every _, entry in @entries {
@@ -147,12 +167,14 @@ pub fn Farm.status(self, cow: Name, at: Time) -> Status {
 // this is much quicker than asking about each.
 pub fn Farm.herd_status(self, at: Time) -> List<(Name, Status)> {
   claim every pair in result { @is_status(pair.1, pair.0, at) }
+  claim every pair in result { @explains(pair.1, pair.0, at) }
 
   holds = @holds()
   by_cow = holds.group_by(hold => hold.cow)
   var herd = List<(Name, Status)>()
   for cow in @cows().keys().sorted() {
     invariant every pair in herd { @is_status(pair.1, pair.0, at) }
+    invariant every pair in herd { @explains(pair.1, pair.0, at) }
 
     hers = by_cow.get(cow) else []
     prove every hold in hers { holds.has(hold) and hold.cow == cow }

@@ -25,6 +25,40 @@ pub spec fn is_before(at: Moment, end: Moment?) -> Bool {
   if end is some(known) { at < known } else { true }
 }
 
+// Whether the hold covers some moment from `at` until just before `end`.
+pub spec fn is_in_wait(hold: Hold, at: Moment, end: Moment?) -> Bool {
+  any moment: Moment {
+    at <= moment and is_before(moment, end) and hold.covers(moment)
+  }
+}
+
+// Whether the hold ends no later than the other. One with no known period ends after all the rest.
+pub spec fn ends_by(hold: Hold, other: Hold) -> Bool {
+  if other.end() is some(limit) { hold.end() is some(end) and end <= limit } else { true }
+}
+
+pub spec fn is_over(hold: Hold, at: Moment) -> Bool { hold.end() is some(end) and end <= at }
+
+// Whether the deciding hold is listed and ends last. Of those that end with it, it began first, and
+// then has the first id.
+pub spec fn Withholding.is_decided_by_last(self) -> Bool {
+  @holds.has(@deciding) and every hold in @holds {
+    ends_by(hold, @deciding)
+      and if hold.end() == @deciding.end() { is_no_later(@deciding, hold) } else { true }
+  }
+}
+
+spec fn is_no_later(hold: Hold, other: Hold) -> Bool {
+  (hold.start, hold.entry) <= (other.start, other.entry)
+}
+
+// Whether `last` is the one that ended last of the holds that are over, or none if none is.
+pub spec fn is_last_over(last: Hold?, holds: [Hold], at: Moment) -> Bool {
+  (if last is some(hold) { holds.has(hold) and is_over(hold, at) }) and every other in holds {
+    if is_over(other, at) { last is some(hold) and ends_by(other, hold) }
+  }
+}
+
 pub fn status_of(holds: [Hold], at: Time) -> Status {
   claim (result is :held(_)) == is_held(holds, at)
   claim if result is :held(held) {
@@ -34,6 +68,14 @@ pub fn status_of(holds: [Hold], at: Time) -> Status {
         if at <= later and is_before(later, held.until()) { is_held(holds, later) }
       }
   }
+
+  claim if result is :held(held) {
+    held.is_decided_by_last() and every hold: Hold {
+      held.holds.has(hold) == (holds.has(hold) and is_in_wait(hold, at, held.until()))
+    }
+  }
+
+  claim if result is :clear(last) { is_last_over(last, holds, at) }
 
   // The id breaks ties, so that the reason doesn't depend on the order of entry.
   ordered = holds.sorted_by(hold => (hold.start, hold.entry))
@@ -45,7 +87,7 @@ pub fn status_of(holds: [Hold], at: Time) -> Status {
 // includes any that start after `at`, since she isn't clear at a time that a later dose covers.
 fn deciding_hold(ordered: [Hold], at: Moment) -> Hold? {
   proved require every i in 0..ordered.size {
-    every j in 0..i { ordered[j].start <= ordered[i].start }
+    every j in 0..i { is_no_later(ordered[j], ordered[i]) }
   }
 
   claim (result is not none) == is_held(ordered, at)
@@ -55,6 +97,12 @@ fn deciding_hold(ordered: [Hold], at: Moment) -> Hold? {
       and every later: Moment {
         if at <= later and is_before(later, deciding.end()) { is_held(ordered, later) }
       }
+  }
+
+  claim if result is some(deciding) {
+    is_in_wait(deciding, at, deciding.end()) and every hold in ordered {
+      if hold.end() == deciding.end() { is_no_later(deciding, hold) }
+    }
   }
 
   var deciding: Hold? = none, until = at
@@ -70,6 +118,12 @@ fn deciding_hold(ordered: [Hold], at: Moment) -> Hold? {
       until == at
     }
 
+    invariant if deciding is some(last) {
+      is_in_wait(last, at, until) and every other in ordered {
+        if other.end() == until { is_no_later(last, other) }
+      }
+    }
+
     if hold.covers(until) {
       until = hold.end() else return hold
       deciding = hold
@@ -81,10 +135,14 @@ fn deciding_hold(ordered: [Hold], at: Moment) -> Hold? {
 
 // Whether the hold covers any moment from `from` until just before `until`.
 fn applies(hold: Hold, from: Moment, until: Moment?) -> Bool {
+  claim result == is_in_wait(hold, from, until)
+
   first = max(from, hold.start)
   hold.covers(first) and if until is some(end) { first < end } else { true }
 }
 
 fn last_ended(holds: [Hold], at: Moment) -> Hold? {
+  claim is_last_over(result, holds, at)
+
   holds.filter(hold => hold.end() is some(end) and end <= at).max_by(hold => hold.end() else at)
 }

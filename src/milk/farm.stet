@@ -168,11 +168,20 @@ pub fn Farm.status(self, cow: Name, at: Time) -> Status {
 pub fn Farm.herd_status(self, at: Time) -> List<(Name, Status)> {
   claim every pair in result { @is_status(pair.1, pair.0, at) }
   claim every pair in result { @explains(pair.1, pair.0, at) }
+  claim every cow: Name { result.any(pair => pair.0 == cow) == @names_cow(cow) }
+  claim every i in 1..result.size { result[i - 1].0 < result[i].0 }
+
+  // A held cow never drops out of the list.
+  claim every cow: Name {
+    if @is_withheld(cow, at) { result.any(pair => pair.0 == cow and pair.1 is :held(_)) }
+  }
 
   holds = @holds()
   by_cow = holds.group_by(hold => hold.cow)
   var herd = List<(Name, Status)>()
-  for cow in @cows().keys().sorted() {
+  cows = @cows().keys().sorted()
+  for done, cow in cows {
+    invariant herd.size == done and every i in 0..done { herd[i].0 == cows[i] }
     invariant every pair in herd { @is_status(pair.1, pair.0, at) }
     invariant every pair in herd { @explains(pair.1, pair.0, at) }
 
@@ -189,8 +198,22 @@ pub fn Farm.herd_status(self, at: Time) -> List<(Name, Status)> {
   herd
 }
 
+pub spec fn Farm.is_milked(self, cow: Name) -> Bool {
+  any _, entry in @entries { entry.event is :milking(cows) and cows.has(cow) }
+}
+
+pub spec fn Farm.has_dose_or_birth(self, cow: Name) -> Bool {
+  any _, entry in @entries {
+    entry.event is :dose(named, _) | :birth(named) and named == cow
+  }
+}
+
+pub spec fn Farm.names_cow(self, cow: Name) -> Bool { @is_milked(cow) or @has_dose_or_birth(cow) }
+
 // Returns every cow that an entry names.
 pub fn Farm.cows(self) -> Set<Name> {
+  claim every cow: Name { result.has(cow) == @names_cow(cow) }
+
   var cows = Set<Name>()
   for _, entry in @entries {
     match entry.event {
@@ -206,11 +229,23 @@ pub fn Farm.cows(self) -> Set<Name> {
 // Returns the cows that have a dose or a birth but are in no milking, in order of their names. A
 // misspelled name shows up here, while the cow that was meant passes for clear.
 pub fn Farm.never_milked(self) -> List<Name> {
+  claim every cow: Name {
+    result.has(cow) == (@has_dose_or_birth(cow) and not @is_milked(cow))
+  }
+
   var milked = Set<Name>()
   for _, entry in @entries {
+    invariant every cow in milked { @is_milked(cow) }
+    invariant every id, done in @entries {
+      if not _rest.has(id) and done.event is :milking(cows) {
+        every cow in cows { milked.has(cow) }
+      }
+    }
+
     if entry.event is :milking(cows) { milked.add_all(cows) }
   }
 
+  prove every cow: Name { milked.has(cow) == @is_milked(cow) }
   @cows().difference(milked).keys().sorted()
 }
 

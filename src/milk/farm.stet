@@ -136,7 +136,7 @@ pub spec fn Farm.explains(self, status: Status, cow: Name, at: Moment) -> Bool {
           last is some(hold) and ends_by(other, hold)
         }
       }
-    :held(held) => held.is_decided_by_last() and every hold: Hold {
+    :held(held) => held.is_decided_by_last() and held.is_in_order() and every hold: Hold {
       held.holds.has(hold)
         == (@has_hold(hold) and hold.cow == cow and is_in_wait(hold, at, held.until()))
     }

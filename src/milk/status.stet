@@ -48,6 +48,12 @@ pub spec fn Withholding.is_decided_by_last(self) -> Bool {
   }
 }
 
+pub spec fn Withholding.is_in_order(self) -> Bool {
+  every i in 0..@holds.size {
+    every j in 0..i { is_no_later(@holds[j], @holds[i]) }
+  }
+}
+
 spec fn is_no_later(hold: Hold, other: Hold) -> Bool {
   (hold.start, hold.entry) <= (other.start, other.entry)
 }
@@ -75,6 +81,7 @@ pub fn status_of(holds: [Hold], at: Time) -> Status {
     }
   }
 
+  claim if result is :held(held) { held.is_in_order() }
   claim if result is :clear(last) { is_last_over(last, holds, at) }
 
   // The id breaks ties, so that the reason doesn't depend on the order of entry.

@@ -32,6 +32,19 @@ pub spec fn Trace.reports(self, milking: Name, cow: Name) -> Bool {
     }
 }
 
+// Whether it's all in order of time, with no collection named twice.
+pub spec fn Trace.is_in_order(self) -> Bool {
+  milk_in_order(@in_tank)
+    and (every load in @loads { milk_in_order(load.breaches) })
+    and every i in 0..@loads.size {
+      every j in 0..i { comes_before(@loads[j].collection, @loads[i].collection) }
+    }
+}
+
+spec fn comes_before(truck: Collection, other: Collection) -> Bool {
+  (truck.at, truck.id) < (other.at, other.id)
+}
+
 // Milk stays in the tank until the next truck, however long after the hold that is. Trucks that
 // come at the same moment share what's there.
 pub spec fn carries(collections: [Collection], truck: Collection, milked_at: Moment) -> Bool {
@@ -64,11 +77,14 @@ pub fn follow(breaches: [Breach], collections: [Collection]) -> Trace {
     first_truck_carries(collections, breach.at)
   }
 
+  claim if collections.all_distinct(truck => truck.id) { result.is_in_order() }
+
   // The names break ties, so that a trace doesn't depend on the order of entry.
   trucks = collections.sorted_by(truck => (truck.at, truck.id))
   milk =
     breaches.sorted_by(breach => (breach.at, breach.milking, breach.hold.cow, breach.hold.entry))
 
+  proof permutation_distinct(collections, trucks, truck => truck.id)
   var loads = List<Load>()
   for done, truck in trucks {
     invariant every earlier in trucks[..done] {
@@ -76,6 +92,16 @@ pub fn follow(breaches: [Breach], collections: [Collection]) -> Trace {
         if carries(trucks, earlier, breach.at) {
           any load in loads { load.collection == earlier and load.breaches.has(breach) }
         }
+      }
+    }
+
+    invariant every load in loads {
+      milk_in_order(load.breaches) and trucks[..done].has(load.collection)
+    }
+
+    invariant if trucks.all_distinct(each => each.id) {
+      every i in 0..loads.size {
+        every j in 0..i { comes_before(loads[j].collection, loads[i].collection) }
       }
     }
 
@@ -113,6 +139,8 @@ fn carried_by(truck: Collection, trucks: [Collection], milk: [Breach]) -> List<B
   claim every breach: Breach {
     result.has(breach) == (milk.has(breach) and carries(trucks, truck, breach.at))
   }
+
+  claim milk_in_order(result)
 
   earlier = trucks[..trucks.partition_point(other => other.at < truck.at)]
   poured = milk[..milk.partition_point(breach => breach.at <= truck.at)]

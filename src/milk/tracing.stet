@@ -58,7 +58,7 @@ pub fn Farm.trace(self) -> Trace {
     result.names(id) == any _, source in @entries { @affects(source, id) }
   }
 
-  claim @is_account(result, none)
+  claim @is_account(result, none) and result.is_in_order()
 
   // No withheld milk goes unreported, wherever it is now.
   claim every id, milking in @entries {
@@ -105,7 +105,7 @@ pub fn Farm.trace_entry(self, source: Name) -> Trace fails Refusal {
     every id: Name { result.names(id) == @affects(@entries[source], id) }
   }
 
-  claim if succeeds { @is_account(result, source) }
+  claim if succeeds { @is_account(result, source) and result.is_in_order() }
 
   entry = @entries.get(source) else fail :no_such_entry(source)
   hold = @hold_of(source, entry) else fail :not_dose_or_birth(source)
@@ -134,6 +134,8 @@ fn Farm.trace_holds(self, holds: [Hold]) -> Trace {
   claim every breach: Breach {
     if holds.has(breach.hold) and @is_breach(breach) { result.lists(breach) }
   }
+
+  claim result.is_in_order()
 
   breaches = @breaches(holds)
   collections = @collections()
@@ -233,6 +235,8 @@ fn Farm.collections(self) -> List<Collection> {
         and entry.event is :collection
         and entry.at == truck.at)
   }
+
+  claim result.all_distinct(truck => truck.id)
 
   @entries.filter_map((id, entry) => if entry.event is :collection {
     Collection { id, at: entry.at }

@@ -1,5 +1,8 @@
 // These tests run the real main on a simulated machine.
+import random
 import server/scenarios { CommandResult, run_command, write_file }
+import ./answers
+import ./drawn { Drawn, HerdSize, LineCount, any_case, draw, draw_hour, pick }
 
 const periods = "birth 4d\nmedicine pen 48h\n"
 const journal = """
@@ -118,4 +121,44 @@ test "a dose for a misspelled cow gets a warning" with scenarios {
     expect run_command("status periods journal --cow daisy --at 2027-01-02T00:00:00Z")
       == CommandResult { stdout: "daisy: clear\n", stderr: warning }
   })
+}
+
+// Runs every kind of question on the drawn files, and compares all that's printed with the model.
+fn check_answers(farm: Drawn, seed: u64) {
+  var rng = random.new(seed)
+  write_file("periods", farm.periods_text)
+  write_file("journal", farm.journal_text)
+  stderr = answers.warnings(farm)
+  expect run_command("trace periods journal")
+    == CommandResult { stdout: answers.trace(farm, none), stderr }
+
+  sources = farm.rows.filter(row => row.fact is :treated(_, _)).map(row => row.id)
+  if sources.size > 0 {
+    source = pick(edit rng, sources)
+    expect run_command("trace periods journal --entry {any_case(edit rng, source)}")
+      == CommandResult { stdout: answers.trace(farm, source), stderr }
+  }
+
+  now = draw_hour(edit rng) + rng.below(2) * 47
+  question = "status periods journal --at {farm.any_stamp(edit rng, now)}"
+  cows = answers.cows(farm)
+  herd = cows.map(cow => answers.status(farm, cow, now)).join("")
+  expect run_command(question) == CommandResult { stdout: herd, stderr }
+
+  if cows.size > 0 {
+    cow = pick(edit rng, cows)
+    expect run_command("{question} --cow {any_case(edit rng, cow)}")
+      == CommandResult { stdout: answers.status(farm, cow, now), stderr }
+  }
+}
+
+test "drawn files get the model's answers" (seed: u64, cows: HerdSize, lines: LineCount)
+    with scenarios {
+  with_files(() => check_answers(draw(seed, cows, lines), seed))
+}
+
+// Generated sizes lean toward small ones, so these make sure of busy journals and long lines.
+test "full journals get the model's answers" with scenarios {
+  seed = u64(each(0..12))
+  with_files(() => check_answers(draw(seed, each(2, 300), 40), seed))
 }

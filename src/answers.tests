@@ -1,0 +1,98 @@
+// Works out all that the command should print for drawn files, by living through them hour by hour.
+// It shares no code with the program.
+import ./drawn { Drawn, last_entry_hour, longest_period }
+
+data Treatment { id: Text, cow: Text, cause: Text, start: Int, end: Int }
+
+// The end of a hold whose period isn't known, which is after every other.
+const no_end = last_entry_hour + longest_period + 1
+
+// Returns the cow's doses and births, in order of their starts and then their ids.
+fn treatments(farm: Drawn, cow: Str) -> List<Treatment> {
+  hers = farm.rows.filter_map(row => {
+    :treated(treated, cause) = row.fact else return none
+    if treated != cow { return none }
+    end = if farm.periods.get(cause) is some(period) { row.at + period } else { no_end }
+    Treatment { id: row.id, cow, cause, start: row.at, end }
+  })
+
+  hers.sorted_by(each => (each.start, each.id))
+}
+
+pub fn cows(farm: Drawn) -> List<Text> {
+  var names = Set<Text>()
+  for row in farm.rows {
+    if row.fact is :treated(cow, _) { names.add(cow) }
+    if row.fact is :milked(milked) { names.extend(milked) }
+  }
+
+  names.keys().sorted()
+}
+
+pub fn warnings(farm: Drawn) -> Text {
+  cows(farm)
+    .filter(cow => not farm.rows.any(row => row.fact is :milked(milked) and milked.has(cow)))
+    .map(cow => "milk: warning: {cow} is in no milking, so check how her name is spelled\n")
+    .join("")
+}
+
+pub fn status(farm: Drawn, cow: Str, now: Int) -> Text {
+  hers = treatments(farm, cow)
+  var clear_at = now, met = Set<Text>()
+  while hers.any(each => each.start <= clear_at < each.end) {
+    met.extend(hers.filter(each => each.start <= clear_at < each.end).map(each => each.id))
+    clear_at += 1
+  }
+
+  if clear_at == now {
+    latest = hers.map(each => each.end).filter(end => end <= now).max() else return "{cow}: clear\n"
+    return "{cow}: clear, after {span(farm, hers.filter(each => each.end == latest)[0])}\n"
+  }
+
+  deciding = hers.filter(each => each.end == clear_at)[0]
+  "{cow}: HELD {until(farm, deciding)}, by {reason(deciding)}\n"
+    + hers.filter(each => met.has(each.id)).map(each => "  {span(farm, each)}\n").join("")
+}
+
+pub fn trace(farm: Drawn, only_source: Str?) -> Text {
+  herd = Map.of(cows(farm), cow => (cow, treatments(farm, cow).sorted_by(each => each.id)))
+  var tank = "", text = "", affected = 0
+  for now in 0..=last_entry_hour {
+    rows = farm.rows.filter(row => row.at == now).sorted_by(row => row.id)
+    for row in rows {
+      :milked(milked) = row.fact else continue
+      for cow in Set.of(milked).keys().sorted() {
+        for each in herd[cow] {
+          if each.start <= now < each.end and (only_source is none or only_source == each.id) {
+            tank += "  {cow} in milking {row.id} at {farm.utc_stamp(now)}, "
+            tank += "held by {reason(each)} {until(farm, each)}\n"
+          }
+        }
+      }
+    }
+
+    trucks = rows.filter(row => row.fact is :collected)
+    if trucks.is_empty() or tank.is_empty() { continue }
+    for truck in trucks {
+      text += "collection {truck.id} at {farm.utc_stamp(now)}\n{tank}"
+    }
+
+    affected += trucks.size
+    tank = ""
+  }
+
+  if not tank.is_empty() { text += "STILL IN THE TANK\n{tank}" }
+  "{affected} {if affected == 1 { "collection" } else { "collections" }} affected\n{text}"
+}
+
+fn reason(each: Treatment) -> Text {
+  if each.cause == "birth" { "birth {each.id}" } else { "dose {each.id} ({each.cause})" }
+}
+
+fn until(farm: Drawn, each: Treatment) -> Text {
+  if each.end == no_end { "until its period is known" } else { "until {farm.utc_stamp(each.end)}" }
+}
+
+fn span(farm: Drawn, each: Treatment) -> Text {
+  "{reason(each)} from {farm.utc_stamp(each.start)} {until(farm, each)}"
+}

@@ -1,0 +1,169 @@
+// Draws a whole pair of files at random, and keeps what they mean beside their text. It shares no
+// code with the program, and has its own calendar.
+import random { Rng }
+
+pub type HerdSize = Int where 1 <= it <= 300
+pub type LineCount = Int where 0 <= it <= 40
+
+// A cause is "birth" or a medicine's name. Times are hours since the start of `days[1]`.
+pub type Fact = treated(cow: Text, cause: Text) | milked(cows: List<Text>) | collected
+pub data Row { id: Text, at: Int, fact: Fact }
+
+pub data Drawn {
+  periods_text: Text = "",
+  journal_text: Text = "",
+  periods: Map<Text, Int> = Map(),
+  rows: List<Row> = [],  // The entries that are left after all corrections.
+  seconds: Int,          // Every time is this far past its hour.
+}
+
+// Entries are on a grid of 6 hours, so that they often tie with each other and with a hold's end.
+pub const last_entry_hour = 72
+pub const longest_period = 54
+
+const causes: List<Text> = ["birth", "pen", "pen-g", "sérum"]
+
+const days: List<Text> = [
+  "2028-02-26", "2028-02-27", "2028-02-28", "2028-02-29", "2028-03-01", "2028-03-02", "2028-03-03",
+  "2028-03-04",
+]
+
+// Each offset from UTC, with its minutes.
+const offsets: List<(Text, Int)> = [
+  ("Z", 0),
+  ("+00:00", 0),
+  ("+01:00", 60),
+  ("-03:30", -210),
+  ("+13:45", 825),
+  ("-11:00", -660),
+]
+
+pub fn draw(seed: u64, herd_size: HerdSize, line_count: LineCount) -> Drawn {
+  var rng = random.new(seed)
+  var drawn = Drawn { seconds: rng.below(3600) }
+  herd = List.filled_by(herd_size, n => ["cow{n}", "zoë_{n}", "840/{n}", "cow.{n}"][n % 4])
+  drawn.periods_text = file_text(edit rng, drawn.draw_periods(edit rng))
+
+  var lines = List<List<Text>>()
+  for _ in 0..line_count { lines.push(drawn.draw_line(edit rng, herd)) }
+
+  // A late dose for every cow makes each name on each milking line matter to the answers.
+  if rng.below(2) == 0 {
+    for cow in herd {
+      row = Row { id: "all-{cow}", at: 6 * rng.below(3), fact: :treated(cow, "pen") }
+      lines.push(drawn.words_of(edit rng, row))
+      drawn.rows.push(row)
+    }
+  }
+
+  drawn.journal_text = file_text(edit rng, lines)
+  drawn
+}
+
+fn Drawn.draw_periods(edit self, edit rng: Rng) -> List<List<Text>> {
+  var lines = List<List<Text>>()
+  for cause in causes {
+    if rng.below(5) == 0 { continue }
+    hours = 6 * rng.below(longest_period / 6 + 1)
+    @periods[cause] = hours
+    in_days = if hours % 24 == 0 { "{hours / 24}d" } else { "{hours / 24}d{hours % 24}h" }
+    period = pick(edit rng, ["{hours}h", in_days])
+    medicine = any_case(edit rng, cause)
+    lines.push(if cause == "birth" { ["birth", period] } else { ["medicine", medicine, period] })
+  }
+
+  rng.shuffle(edit lines)
+  lines
+}
+
+// Records, corrects or cancels an entry, and returns the words that say so.
+fn Drawn.draw_line(edit self, edit rng: Rng, herd: [Text]) -> List<Text> {
+  var words = List<Text>()
+
+  // This takes the first free id, so one that was canceled is soon used again.
+  var number = 0
+  while @rows.any(row => row.id == "e{number}") { number += 1 }
+  var id = "e{number}"
+
+  if @rows.size > 0 and rng.below(4) == 0 {
+    id = @rows.remove(rng.below(@rows.size)).id
+    if rng.below(2) == 0 { return ["cancel", any_case(edit rng, id)] }
+    words.push("correct")
+  }
+
+  row = Row { id, at: draw_hour(edit rng), fact: draw_fact(edit rng, herd) }
+  @rows.push(row)
+  words + @words_of(edit rng, row)
+}
+
+pub fn draw_hour(edit rng: Rng) -> Int { 6 * rng.below(last_entry_hour / 6 + 1) }
+
+fn draw_fact(edit rng: Rng, herd: [Text]) -> Fact {
+  match rng.below(5) {
+    0 => :collected
+    1 | 2 => {
+      // Any part of the herd, in any order, and at times with a cow named twice.
+      var cows = copy herd
+      rng.shuffle(edit cows)
+      if rng.below(2) == 0 { cows.truncate(1 + rng.below(cows.size)) }
+      if rng.below(4) == 0 { cows.insert(rng.below(cows.size), pick(edit rng, cows)) }
+      :milked(cows)
+    }
+    // Just a few cows are treated, so that their holds overlap.
+    else => :treated(pick(edit rng, herd.first_items(3)), pick(edit rng, causes))
+  }
+}
+
+fn Drawn.words_of(self, edit rng: Rng, row: Row) -> List<Text> {
+  (kind, names): (Text, List<Text>) = match row.fact {
+    :treated(cow, "birth") => ("birth", [cow])
+    :treated(cow, medicine) => ("dose", [cow, medicine])
+    :milked(cows) => ("milking", cows)
+    :collected => ("collection", [])
+  }
+
+  var words: List<Text> = [kind, any_case(edit rng, row.id), @any_stamp(edit rng, row.at)]
+  for name in names { words.push(any_case(edit rng, name)) }
+  words
+}
+
+// Lays the lines out in any of the ways that an editor or an export might.
+fn file_text(edit rng: Rng, lines: [List<Text>]) -> Text {
+  var text = pick(edit rng, ["", "", "\u{feff}"])
+  for index, words in lines {
+    if rng.below(5) == 0 {
+      text += pick(edit rng, ["\n", " \t\r\n", "# cancel e0\n", " #\n"])
+    }
+
+    text += pick(edit rng, ["", "", " ", "\t"]) + words[0]
+    for word in words[1..] { text += pick(edit rng, [" ", " ", "   ", "\t"]) + word }
+    is_unfinished = index == lines.size - 1 and rng.below(2) == 0
+    if not is_unfinished { text += pick(edit rng, ["\n", "\r\n", " \n"]) }
+  }
+
+  text
+}
+
+// Types the name in another case, or with its accent as a separate character.
+pub fn any_case(edit rng: Rng, name: Str) -> Text {
+  match rng.below(4) {
+    0 => name.upper_ascii().replace("ë", "Ë").replace("é", "É")
+    1 => name.replace("ë", "e\u{308}").replace("é", "e\u{301}")
+    else => name
+  }
+}
+
+pub fn Drawn.any_stamp(self, edit rng: Rng, hour: Int) -> Text {
+  (offset, minutes) = offsets[rng.below(offsets.size)]
+  clock_text(hour * 3600 + @seconds + minutes * 60) + offset
+}
+
+pub fn Drawn.utc_stamp(self, hour: Int) -> Text { clock_text(hour * 3600 + @seconds) + "Z" }
+
+fn clock_text(seconds: Int) -> Text {
+  since = seconds + 86_400
+  parts = [since / 3600 % 24, since / 60 % 60, since % 60].map(part => part.zero_pad(2))
+  "{days[since / 86_400]}T{parts.join(":")}"
+}
+
+pub fn pick(edit rng: Rng, choices: [Text]) -> Text { choices[rng.below(choices.size)] }

@@ -8,7 +8,9 @@ part tracing
 import ./entries { Entry }
 import ./holds { Cause, Hold, Period, Time, is_within }
 import ./names { Name }
-import ./status { Status, ends_by, is_before, is_held, is_in_wait, is_over, status_of }
+import ./status {
+  Status, is_before, is_held, is_in_order, is_in_wait, is_over, prevails, status_of,
+}
 import ./tank { Breach, Collection, Trace, carries, follow }
 
 pub type Farm {
@@ -133,10 +135,10 @@ pub spec fn Farm.explains(self, status: Status, cow: Name, at: Moment) -> Bool {
     })
       and every other: Hold {
         if @has_hold(other) and other.cow == cow and is_over(other, at) {
-          last is some(hold) and ends_by(other, hold)
+          last is some(hold) and prevails(hold, other)
         }
       }
-    :held(held) => held.is_decided_by_last() and held.is_in_order() and every hold: Hold {
+    :held(held) => held.is_decided_by_last() and is_in_order(held.holds) and every hold: Hold {
       held.holds.has(hold)
         == (@has_hold(hold) and hold.cow == cow and is_in_wait(hold, at, held.until()))
     }
@@ -159,7 +161,7 @@ pub fn Farm.status(self, cow: Name, at: Time) -> Status {
   }
 
   hers = @holds().filter(hold => hold.cow == cow)
-  prove every moment: Moment { is_held(hers, moment) == @is_withheld(cow, moment) }
+  proof holds_match_entries(self, cow, hers)
   status_of(hers, at)
 }
 
@@ -191,11 +193,31 @@ pub fn Farm.herd_status(self, at: Time) -> List<(Name, Status)> {
       if hold.cow == cow { hers.has(hold) }
     }
 
-    prove every moment: Moment { is_held(hers, moment) == @is_withheld(cow, moment) }
+    proof holds_match_entries(self, cow, hers)
     herd.push((cow, status_of(hers, at)))
   }
 
   herd
+}
+
+// A cow's holds cover just the moments at which the entries withhold her milk.
+proof fn holds_match_entries(farm: Farm, cow: Name, hers: [Hold]) {
+  require every hold: Hold { hers.has(hold) == (farm.has_hold(hold) and hold.cow == cow) }
+  claim every at: Moment { is_held(hers, at) == farm.is_withheld(cow, at) }
+
+  prove every hold in hers {
+    farm.has_hold(hold) and every at: Moment {
+      hold.covers(at) == farm.withholds(farm.entries[hold.entry], cow, at)
+    }
+  }
+
+  prove every id, entry in farm.entries {
+    every at: Moment {
+      if farm.withholds(entry, cow, at) {
+        farm.hold_of(id, entry) is some(hold) and hers.has(hold) and hold.covers(at)
+      }
+    }
+  }
 }
 
 pub spec fn Farm.is_milked(self, cow: Name) -> Bool {

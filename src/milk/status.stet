@@ -32,25 +32,25 @@ pub spec fn is_in_wait(hold: Hold, at: Moment, end: Moment?) -> Bool {
   }
 }
 
-// Whether the hold ends no later than the other. One with no known period ends after all the rest.
-pub spec fn ends_by(hold: Hold, other: Hold) -> Bool {
-  if other.end() is some(limit) { hold.end() is some(end) and end <= limit } else { true }
+// Whether the reason is rightly given in place of the other hold. It ends later, as one with no
+// known period does, or else they end together and it began first, and then has the first id.
+pub spec fn prevails(reason: Hold, other: Hold) -> Bool {
+  if reason.end() == other.end() {
+    is_no_later(reason, other)
+  } else {
+    other.end() is some(end) and is_before(end, reason.end())
+  }
 }
 
 pub spec fn is_over(hold: Hold, at: Moment) -> Bool { hold.end() is some(end) and end <= at }
 
-// Whether the deciding hold is listed and ends last. Of those that end with it, it began first, and
-// then has the first id.
 pub spec fn Withholding.is_decided_by_last(self) -> Bool {
-  @holds.has(@deciding) and every hold in @holds {
-    ends_by(hold, @deciding)
-      and if hold.end() == @deciding.end() { is_no_later(@deciding, hold) } else { true }
-  }
+  @holds.has(@deciding) and every hold in @holds { prevails(@deciding, hold) }
 }
 
-pub spec fn Withholding.is_in_order(self) -> Bool {
-  every i in 0..@holds.size {
-    every j in 0..i { is_no_later(@holds[j], @holds[i]) }
+pub spec fn is_in_order(holds: [Hold]) -> Bool {
+  every i in 0..holds.size {
+    every j in 0..i { is_no_later(holds[j], holds[i]) }
   }
 }
 
@@ -61,7 +61,7 @@ spec fn is_no_later(hold: Hold, other: Hold) -> Bool {
 // Whether `last` is the one that ended last of the holds that are over, or none if none is.
 pub spec fn is_last_over(last: Hold?, holds: [Hold], at: Moment) -> Bool {
   (if last is some(hold) { holds.has(hold) and is_over(hold, at) }) and every other in holds {
-    if is_over(other, at) { last is some(hold) and ends_by(other, hold) }
+    if is_over(other, at) { last is some(hold) and prevails(hold, other) }
   }
 }
 
@@ -81,7 +81,7 @@ pub fn status_of(holds: [Hold], at: Time) -> Status {
     }
   }
 
-  claim if result is :held(held) { held.is_in_order() }
+  claim if result is :held(held) { is_in_order(held.holds) }
   claim if result is :clear(last) { is_last_over(last, holds, at) }
 
   // The id breaks ties, so that the reason doesn't depend on the order of entry.
@@ -93,9 +93,7 @@ pub fn status_of(holds: [Hold], at: Time) -> Status {
 // Follows the holds that overlap or touch from `at` on, and returns the one that ends last. That
 // includes any that start after `at`, since she isn't clear at a time that a later dose covers.
 fn deciding_hold(ordered: [Hold], at: Moment) -> Hold? {
-  proved require every i in 0..ordered.size {
-    every j in 0..i { is_no_later(ordered[j], ordered[i]) }
-  }
+  proved require is_in_order(ordered)
 
   claim (result is not none) == is_held(ordered, at)
   claim if result is some(deciding) {
@@ -149,6 +147,7 @@ fn applies(hold: Hold, from: Moment, until: Moment?) -> Bool {
 }
 
 fn last_ended(holds: [Hold], at: Moment) -> Hold? {
+  proved require is_in_order(holds)
   claim is_last_over(result, holds, at)
 
   holds.filter(hold => hold.end() is some(end) and end <= at).max_by(hold => hold.end() else at)

@@ -39,6 +39,13 @@ test "the reason for a tie doesn't depend on the order of entry" {
   expect status_of([b, a], hour(10)) == status_of([a, b], hour(10))
 }
 
+test "of holds that end together, the reason is the one that began first" {
+  early = hold("z", 0, 10)
+  late = hold("a", 4, 6)
+  expect status_of([late, early], hour(5)) == held(early, [early, late])
+  expect status_of([late, early], hour(10)) == :clear(early)
+}
+
 type Hour = Int where 0 <= it <= 12
 
 test "agrees with a walk through the hours" (spans: List<(Hour, Hour?)>, now: Hour) {

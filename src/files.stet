@@ -14,7 +14,7 @@ type Problem =
   | bad_time(Text)
   | bad_period(Text)
   | repeated_period
-  | stray_carriage_return
+  | stray_line_break
 
 Problem is Shown {
   fn text(self) -> Text {
@@ -24,7 +24,7 @@ Problem is Shown {
       :bad_time(word) => "'{word}' isn't a time such as 2027-01-06T05:30:00+01:00"
       :bad_period(word) => "'{word}' isn't a period such as 96h or 4d, of 0 to 10,000 years"
       :repeated_period => "an earlier line already gives this period"
-      :stray_carriage_return => "lines have to end in LF or CR LF"
+      :stray_line_break => "lines have to end in LF or CR LF"
     }
   }
 }
@@ -63,13 +63,22 @@ fn each_line(text: Str, handle: fn([Str]) fails Problem | Refusal) fails BadLine
   for index, line in text.lines() {
     {
       // In a file whose lines end in CR alone, one comment would hide all that follows it.
-      if line.has('\r') { fail Problem.stray_carriage_return }
+      if line.has('\r') { fail Problem.stray_line_break }
       words = line.words().list()
-      if words.first() is some(first) and not first.starts_with("#") { handle(words) }
+      if words.first() is some(first) and not first.starts_with("#") {
+        handle(words)
+      } else if line.trim().chars.any(is_rare_line_break) {
+        // An editor may show the rest of this comment as an entry on a line of its own.
+        fail Problem.stray_line_break
+      }
     } catch problem {
       fail BadLine { number: index + 1, message: "{problem}" }
     }
   }
+}
+
+fn is_rare_line_break(char: Char) -> Bool {
+  char is '\u{b}' | '\u{c}' | '\u{85}' | '\u{2028}' | '\u{2029}'
 }
 
 fn parse_entry(words: [Str]) -> (Name, Entry) {

@@ -82,6 +82,12 @@ test "a mistake is reported with its line" {
   expect journal_error("# Old Mac\rbirth b1 {noon} a") == "1: lines have to end in LF or CR LF"
 }
 
+test "a comment can't hide an entry behind another kind of line break" {
+  break_mark = each("\u{b}", "\u{c}", "\u{85}", "\u{2028}", "\u{2029}")
+  expect journal_error("# From the vet{break_mark}dose d1 {noon} daisy pen")
+    == "1: lines have to end in LF or CR LF"
+}
+
 test "a time needs a real date and an offset" {
   at = each("2027-01-01", "2027-01-01T12:00:00", "2027-02-29T12:00:00Z")
   expect journal_error("collection c1 {at}")

@@ -82,12 +82,19 @@ fn is_rare_line_break(char: Char) -> Bool {
 }
 
 fn parse_entry(words: [Str]) -> (Name, Entry) {
+  // However long a milking's line is, each cow on it is in the entry, and no other is.
+  claim if succeeds and words[0] == "milking" {
+    result.1.event is :milking(cows) and every cow: Name {
+      cows.has(cow) == any word in words[3..] { Name(word) == cow }
+    }
+  }
+
   event: Event = match words {
     ["dose", _, _, cow, medicine] => :dose(parse_name(cow), parse_name(medicine))
     ["dose", ..] => fail Problem.expected("'dose ID TIME COW MEDICINE'")
     ["birth", _, _, cow] => :birth(parse_name(cow))
     ["birth", ..] => fail Problem.expected("'birth ID TIME COW'")
-    ["milking", _, _, _, ..] => :milking(Set.of(words[3..].map(cow => parse_name(cow))))
+    ["milking", _, _, _, ..] => :milking(parse_cows(words[3..]))
     ["milking", ..] => fail Problem.expected("'milking ID TIME COW...'")
     ["collection", _, _] => :collection
     ["collection", ..] => fail Problem.expected("'collection ID TIME'")
@@ -97,8 +104,23 @@ fn parse_entry(words: [Str]) -> (Name, Entry) {
   (parse_name(words[1]), Entry { at: parse_time(words[2]), event })
 }
 
+fn parse_cows(words: [Str]) -> Set<Name> {
+  var cows = Set<Name>()
+  for done, word in words {
+    invariant every cow: Name {
+      cows.has(cow) == any read in words[..done] { Name(read) == cow }
+    }
+
+    cows.add(parse_name(word))
+  }
+
+  cows
+}
+
 // Other marks are refused so that "daisy,bella" can't pass for one cow who has no holds.
 fn parse_name(word: Str) -> Name {
+  claim if succeeds { result == Name(word) }
+
   if not word.chars.all(is_name_char) { fail Problem.bad_name(word) }
   Name(word)
 }

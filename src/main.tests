@@ -71,6 +71,8 @@ test "a bad file gives no answer" with scenarios {
     expect run_command("status journal periods")
       == refuses(1, "journal:1: expected 'birth PERIOD' or 'medicine NAME PERIOD'")
     expect run_command("status periods gone") == refuses(2, "\"gone\": no such file or folder")
+    write_file("latin1", concat(["birth b1 2027-01-01T00:00:00Z zo", [0xeb]]))
+    expect run_command("status periods latin1") == refuses(2, "\"latin1\": it isn't UTF-8 text")
     expect run_command("status periods journal --at noon").exit_code == 2
   })
 }
@@ -155,6 +157,24 @@ fn check_answers(farm: Drawn, seed: u64) {
 test "drawn files get the model's answers" (seed: u64, cows: HerdSize, lines: LineCount)
     with scenarios {
   with_files(() => check_answers(draw(seed, cows, lines), seed))
+}
+
+test "a bad line anywhere in a drawn journal gives no answer" (seed: u64, lines: LineCount)
+    with scenarios {
+  var rng = random.new(seed)
+  farm = draw(seed, 20, lines)
+  var damaged = farm.journal_text.lines().map(line => Text(line))
+  index = rng.below(damaged.size + 1)
+  damaged.insert(index, "milking bad {farm.utc_stamp(0)} cow0 cow4,cow8")
+  with_files(() => {
+    write_file("periods", farm.periods_text)
+    write_file("journal", damaged.join("\n"))
+    problem = "'cow4,cow8' isn't a name, which has only letters, digits and - _ . /"
+    for command in ["status", "trace"] {
+      expect run_command("{command} periods journal")
+        == refuses(1, "journal:{index + 1}: {problem}")
+    }
+  })
 }
 
 // Generated sizes lean toward small ones, so these make sure of busy journals and long lines.

@@ -39,7 +39,19 @@ with open("journal", "w") as journal:
 
 trace = run("trace")
 assert named(trace) == [f"c{day + 1}" for day in dose_days]
-assert sum(line.startswith("  ") for line in trace) == len(dose_days) * 100 * 2
+
+# Every cow is dosed in turn, so this checks every place on a milking's line.
+expected = [f"{len(dose_days)} collections affected"]
+for day in dose_days:
+    expected.append(f"collection c{day + 1} at {stamp(day * 24 + 33)}")
+    dosed = sorted((f"cow{(day * 10 + n) % COWS}", f"d{day}-{n}") for n in range(100))
+    for milking, hour in [(f"pm{day}", 18), (f"am{day + 1}", 30)]:
+        milked, end = stamp(day * 24 + hour), stamp(day * 24 + 36)
+        for cow, dose in dosed:
+            hold = f"dose {dose} (pen) until {end}"
+            expected.append(f"  {cow} in milking {milking} at {milked}, held by {hold}")
+assert trace == expected
+
 assert named(run("trace", "--entry", "d2000-7")) == ["c2001"]
 
 status = run("status", "--at", stamp(2000 * 24 + 18))

@@ -1,0 +1,18 @@
+#!/usr/bin/env python3
+"""Checks that an answer that couldn't be written doesn't pass for one with no cow on hold."""
+import os
+import subprocess
+
+with open("periods", "w") as periods:
+    print("birth 4d", file=periods)
+with open("journal", "w") as journal:
+    print("birth b1 2027-01-01T00:00:00Z daisy", file=journal)
+    print("milking m1 2027-01-01T06:00:00Z daisy", file=journal)
+
+for command in ["status", "trace"]:
+    # This end of a pipe is only open for reading, so every write to it fails.
+    reader, _ = os.pipe()
+    args = [os.environ["PROGRAM"], command, "periods", "journal"]
+    done = subprocess.run(args, stdout=reader, stderr=subprocess.PIPE, text=True)
+    assert done.returncode == 3, done
+    assert done.stderr.startswith("milk: output was lost: "), done

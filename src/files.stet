@@ -106,14 +106,7 @@ fn parse_entry(words: [Str]) -> (Name, Entry) {
 
 fn parse_cows(words: [Str]) -> Set<Name> {
   var cows = Set<Name>()
-  for done, word in words {
-    invariant every cow: Name {
-      cows.has(cow) == any read in words[..done] { Name(read) == cow }
-    }
-
-    cows.add(parse_name(word))
-  }
-
+  for word in words { cows.add(parse_name(word)) }
   cows
 }
 

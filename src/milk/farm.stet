@@ -205,12 +205,6 @@ proof fn holds_match_entries(farm: Farm, cow: Name, hers: [Hold]) {
   require every hold: Hold { hers.has(hold) == (farm.has_hold(hold) and hold.cow == cow) }
   claim every at: Moment { is_held(hers, at) == farm.is_withheld(cow, at) }
 
-  prove every hold in hers {
-    farm.has_hold(hold) and every at: Moment {
-      hold.covers(at) == farm.withholds(farm.entries[hold.entry], cow, at)
-    }
-  }
-
   prove every id, entry in farm.entries {
     every at: Moment {
       if farm.withholds(entry, cow, at) {

@@ -123,6 +123,7 @@ fn deciding_hold(ordered: [Hold], at: Moment) -> Hold? {
       until == at
     }
 
+    // A hold that ends with the deciding one doesn't cover `until`, so the first of them is kept.
     invariant if deciding is some(last) {
       is_in_wait(last, at, until) and every other in ordered {
         if other.end() == until { is_no_later(last, other) }

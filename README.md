@@ -82,14 +82,31 @@ Proved of the library, for any entries and periods:
 - A cow is called held exactly when one of her doses or births withholds her milk, counting from
   when it happened. The time given for her is the first at which none does.
 - After a dose with no known period, she's held, with no end.
-- A trace names every collection that carried withheld milk, and no other. That goes for the whole
-  farm and for a single dose or birth.
-- Recording, correcting or canceling changes that one entry, and a refusal changes nothing.
+- The holds listed for her are all of her own that cover some of her wait, and no others, in order
+  of their starts. The reason given is the one of them that ends last. For a clear cow, it's the
+  last of her own to have ended. Ties go as NOTES.md says.
+- The herd's status has every cow that an entry names, once, in order of names, and all of the above
+  goes for each. So it never leaves out a held cow.
+- A trace names every collection that carried withheld milk, once, and no other. Under each are just
+  the cows, milkings and holds whose milk it carried. Withheld milk that no truck has taken, and no
+  other, is listed as still in the tank. It's all in order of time. That goes for the whole farm and
+  for a single dose or birth.
+- Recording, correcting or canceling changes that one entry, and a refusal changes nothing. Setting
+  a period changes that one period.
+- `never_milked` has just the cows with a dose or a birth who are in no milking.
+- No call panics, unless memory runs out.
+
+Those proofs start from a `Farm`'s entries and periods, and stop at the values that it returns. Of the
+command, just one thing is proved: the words of a milking's line become just those cows.
 
 Only tested:
-- The reasons given beside those answers, their order, the milk that's still in the tank, and that
-  the herd's status leaves out no cow. Random histories compare these with simple hour-by-hour models.
-- Matching names, reading the files, and all that the command prints. Ten years of a 1,000-cow herd
-  takes a few seconds, and under 1 GB.
+- That no hold is listed twice for a cow, nor the same milk twice under a collection or in the tank,
+  and the order of milk that entered the tank at the same moment.
+- Which spellings are the same name.
+- The rest of reading the files, and all that the command prints. Whole files are drawn at random,
+  for herds of up to 300, and every line of the answers is compared with an hour-by-hour model. Ten
+  years of a 1,000-cow herd takes a few seconds, and under 1 GB.
 
-That a time is in the years 0 to 9999, and a period from 0 to 10,000 years, is checked at run time.
+Checked at run time: that a time is in the years 0 to 9999, and a period from 0 to 10,000 years. The
+command refuses one that isn't. In your own program, passing one panics before the library is called,
+so convert values from outside with `Time.of` and `Period.of`.

@@ -17,3 +17,4 @@ pub fn Name.new(typed: Str) -> Name { Name { key: unicode.name_key(typed) } }
 expect Name(" Daisy ") == Name("daisy")
 expect Name("ZOË") == Name("zoe\u{308}")
 expect Name("Zoë") != Name("Zoe")
+expect Name("IŞIK") != Name("Işık")

@@ -114,6 +114,19 @@ test "trace follows only a dose or a birth that's there" with scenarios {
   })
 }
 
+test "an option that's given twice is refused, and not half answered" with scenarios {
+  (command, option, first, second) = each(
+    ("trace", "--entry", "late", "d1"),
+    ("status", "--cow", "bella", "daisy"),
+    ("status", "--at", "2027-01-03T00:00:00Z", "2027-02-03T00:00:00Z"),
+  )
+  with_files(() => {
+    write_file("journal", "{journal}\ndose late 2027-01-01T00:00:00Z daisy pen")
+    expect run_command("{command} periods journal {option} {first} {option} {second}")
+      == refuses(2, "{option} was given twice (see --help)")
+  })
+}
+
 test "a dose for a misspelled cow gets a warning" with scenarios {
   with_files(() => {
     write_file("journal", "{journal}\ndose late 2027-01-01T00:00:00Z dasy pen")

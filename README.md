@@ -25,7 +25,8 @@ under `STILL IN THE TANK`.
 
 Without `--at`, it answers for now, and `--cow NAME` asks about one cow. The command never writes to
 the files. It exits with 0 if it answered, whatever the answer, 1 for a mistake in a file or an
-unknown cow or entry, 2 for a bad option or a file that can't be read, and 3 if output was lost.
+unknown cow or entry, 2 for a bad or repeated option or a file that can't be read, and 3 if output
+was lost.
 
 ### The files
 Each line is words with spaces between. Blank lines, and lines that begin with `#`, are skipped. Any

@@ -72,7 +72,8 @@ fn answer(command: Command) -> Text {
 }
 
 fn main() -> u8 {
-  command = cli.read<Command>("milk") catch e { return cli.report(e) }
+  // Otherwise `--entry d1 --entry d2` would trace d2 alone, and pass for the answer to both.
+  command = cli.read<Command>("milk", reject_repeats: true) catch e { return cli.report(e) }
   text = answer(command) catch e {
     return match e {
       Mistake(mistake) => io.report(1, "milk: {system.unquoted_line(mistake.message)}")

@@ -52,6 +52,13 @@ spec fn is_from(breach: Breach, source: Name?) -> Bool {
   source is none or source == breach.hold.entry
 }
 
+spec fn share_unknown_period(hold: Hold, other: Hold) -> Bool {
+  hold.period is none
+    and other.period is none
+    and hold.cow == other.cow
+    and hold.cause == other.cause
+}
+
 // Finds all the milk that should have been withheld, and the collections that carried it.
 pub fn Farm.trace(self) -> Trace {
   claim every id: Name {
@@ -65,6 +72,15 @@ pub fn Farm.trace(self) -> Trace {
     every cow: Name {
       if milking.event is :milking(cows) and cows.has(cow) and @is_withheld(cow, milking.at) {
         result.reports(id, cow)
+      }
+    }
+  }
+
+  // Holds that never end don't pile up: a cow is listed under just one for each unknown period.
+  claim every one: Breach {
+    every other: Breach {
+      if result.lists(one) and result.lists(other) and share_unknown_period(one.hold, other.hold) {
+        one.hold == other.hold
       }
     }
   }

@@ -13,7 +13,8 @@ collections carried milk that should have been withheld. A small command drives 
       daisy in milking m3 at 2027-01-05T06:00:00Z, held by dose d2 (penicillin) until 2027-01-05T07:00:00Z
 
 Without `--entry`, it traces every dose and birth. Milk that no truck has taken yet is listed last,
-under `STILL IN THE TANK`.
+under `STILL IN THE TANK`. While a medicine's period is unknown, only a cow's first dose of it is
+listed, since that holds all her later milk. The same goes for births.
 
     tmp/main status example/periods.txt example/journal.txt --at 2027-01-05T06:00:00Z
 
@@ -91,7 +92,8 @@ Proved of the library, for any entries and periods:
 - A trace names every collection that carried withheld milk, once, and no other. Under each are just
   the cows, milkings and holds whose milk it carried. Withheld milk that no truck has taken, and no
   other, is listed as still in the tank. It's all in order of time. That goes for the whole farm and
-  for a single dose or birth.
+  for a single dose or birth. The only holds that the whole farm's trace leaves out are a cow's
+  later ones for the same unknown period.
 - Recording, correcting or canceling changes that one entry, and a refusal changes nothing. Setting
   a period changes that one period.
 - `never_milked` has just the cows with a dose or a birth who are in no milking.
@@ -106,7 +108,8 @@ Only tested:
 - Which spellings are the same name.
 - The rest of reading the files, and all that the command prints. Whole files are drawn at random,
   for herds of up to 300, and every line of the answers is compared with an hour-by-hour model. Ten
-  years of a 1,000-cow herd takes a few seconds, and under 1 GB.
+  years of a 1,000-cow herd takes a few seconds, and under 1 GB. If a missing period holds all of
+  that milk, the whole farm's trace has 7 million lines, and needs about 4.5 GB.
 
 Checked at run time: that a time is in the years 0 to 9999, and a period from 0 to 10,000 years. The
 command refuses one that isn't. In your own program, passing one panics before the library is called,

@@ -54,8 +54,16 @@ pub fn status(farm: Drawn, cow: Str, now: Int) -> Text {
     + hers.filter(each => met.has(each.id)).map(each => "  {span(farm, each)}\n").join("")
 }
 
+// Returns those of a cow's doses and births that a trace follows, in order of their ids.
+fn traced(hers: [Treatment], only_source: Str?) -> List<Treatment> {
+  if only_source is some(id) { return hers.filter(each => each.id == id) }
+  hers
+    .filter(each => each.end != no_end or hers.filter(one => one.cause == each.cause)[0] == each)
+    .sorted_by(each => each.id)
+}
+
 pub fn trace(farm: Drawn, only_source: Str?) -> Text {
-  herd = Map.of(cows(farm), cow => (cow, treatments(farm, cow).sorted_by(each => each.id)))
+  herd = Map.of(cows(farm), cow => (cow, traced(treatments(farm, cow), only_source)))
   var tank = "", text = "", affected = 0
   for now in 0..=last_entry_hour {
     rows = farm.rows.filter(row => row.at == now).sorted_by(row => row.id)
@@ -63,7 +71,7 @@ pub fn trace(farm: Drawn, only_source: Str?) -> Text {
       :milked(milked) = row.fact else continue
       for cow in Set.of(milked).keys().sorted() {
         for each in herd[cow] {
-          if each.start <= now < each.end and (only_source is none or only_source == each.id) {
+          if each.start <= now < each.end {
             tank += "  {cow} in milking {row.id} at {farm.utc_stamp(now)}, "
             tank += "held by {reason(each)} {until(farm, each)}\n"
           }

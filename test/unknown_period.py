@@ -24,7 +24,7 @@ with open("journal", "w") as journal:
         print(f"collection c{day} {stamp(day * 24 + 9)}", file=journal)
 
 # Every truck and all the milk is named, but not again for each dose that the cow has ever had.
-expected = [f"{DAYS} collections affected"]
+expected = [f"{DAYS:,} collections affected"]
 for day in range(DAYS):
     expected.append(f"collection c{day} at {stamp(day * 24 + 9)}")
     milking = f"milking m{day} at {stamp(day * 24 + 6)}"

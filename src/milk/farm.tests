@@ -101,6 +101,22 @@ test "an unknown period affects all her later milk, until it's supplied" {
   expect named(farm.trace()) == "c2"
 }
 
+test "a medicine with no period is listed by its first dose, and hides no other hold" {
+  var farm = milked_farm()
+  farm.record(Name("again"), dose(20, "daisy", "new"))
+  farm.record(Name("first"), dose(10, "daisy", "new"))
+  farm.record(Name("other"), dose(80, "daisy", "spray"))
+  farm.record(Name("pen"), dose(80, "daisy", "penicillin"))
+  expect named(farm.trace()) == "c2 c4 c5"
+  expect farm.trace().in_tank.map(breach => breach.hold.entry.key) == ["first", "other", "pen"]
+  expect named(farm.trace_entry(Name("again"))) == "c4 c5"
+
+  // Once the period is known, each dose has an end of its own.
+  farm.set_period(:dose(Name("new")), hours(96))
+  expect farm.trace().in_tank.map(breach => breach.hold.entry.key)
+    == ["again", "first", "other", "pen"]
+}
+
 test "one entry's trace leaves out other holds, but not the trucks that they share" {
   var farm = milked_farm()
   farm.record(Name("b1"), birth(-60, "bella"))

@@ -66,15 +66,28 @@ fn Model.holding(self, cow: Cow, now: Int) -> List<Text> {
   })
 }
 
+// Returns the ids of the doses and births for which the cow was already awaiting a period.
+fn Model.repeats(self) -> List<Text> {
+  var awaited = Set<(Cow, Reason)>(), ids = List<Text>()
+  for row in @rows.sorted_by(each => (each.at, each.id)) {
+    :treated(cow, reason) = row.fact else continue
+    if not @periods.has(reason) and not awaited.add((cow, reason)) { ids.push(row.id) }
+  }
+
+  ids
+}
+
 // Returns a line for each lot of bad milk: where it ended up, its milking, its cow and its hold.
 fn Model.bad_milk(self, only_source: Str?) -> List<Text> {
+  repeats = @repeats()
   var tank = List<Text>(), lines = List<Text>()
   for now in 0..=9 {
     rows = @rows.filter(row => row.at == now)
     for row in rows {
       :milked(first, second) = row.fact else continue
       for cow in Cow.all.filter(each => each == first or each == second) {
-        sources = @holding(cow, now).filter(id => only_source is none or only_source == id)
+        sources = @holding(cow, now)
+          .filter(id => if only_source is some(only) { id == only } else { not repeats.has(id) })
         tank += sources.map(source => "{row.id} {cow.name} {source}")
       }
     }

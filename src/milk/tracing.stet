@@ -39,17 +39,27 @@ pub spec fn Farm.is_account(self, trace: Trace, source: Name?) -> Bool {
       and truck.at == load.collection.at
       and every breach: Breach {
         load.breaches.has(breach)
-          == (@has_breach(breach) and is_from(breach, source) and @takes(truck, breach.at))
+          == (@has_breach(breach) and @is_traced(breach.hold, source) and @takes(truck, breach.at))
       }
   })
     and every breach: Breach {
       trace.in_tank.has(breach)
-        == (@has_breach(breach) and is_from(breach, source) and @is_uncollected(breach.at))
+        == (@has_breach(breach) and @is_traced(breach.hold, source) and @is_uncollected(breach.at))
     }
 }
 
-spec fn is_from(breach: Breach, source: Name?) -> Bool {
-  source is none or source == breach.hold.entry
+// Whether a trace of that source, or of the whole farm, follows this hold.
+spec fn Farm.is_traced(self, hold: Hold, source: Name?) -> Bool {
+  if source is some(id) {
+    id == hold.entry
+  } else {
+    not any other: Hold { @has_hold(other) and repeats(hold, other) }
+  }
+}
+
+// Whether the hold adds nothing to an earlier one, since both wait for the same unknown period.
+spec fn repeats(hold: Hold, earlier: Hold) -> Bool {
+  share_unknown_period(hold, earlier) and (earlier.start, earlier.entry) < (hold.start, hold.entry)
 }
 
 spec fn share_unknown_period(hold: Hold, other: Hold) -> Bool {
@@ -59,7 +69,8 @@ spec fn share_unknown_period(hold: Hold, other: Hold) -> Bool {
     and hold.cause == other.cause
 }
 
-// Finds all the milk that should have been withheld, and the collections that carried it.
+// Finds all the milk that should have been withheld, and the collections that carried it. Of a
+// cow's holds that wait for the same unknown period, it lists only the first.
 pub fn Farm.trace(self) -> Trace {
   claim every id: Name {
     result.names(id) == any _, source in @entries { @affects(source, id) }
@@ -85,7 +96,7 @@ pub fn Farm.trace(self) -> Trace {
     }
   }
 
-  holds = @holds()
+  holds = without_repeats(@holds())
 
   prove every hold in holds {
     every id: Name { @affects_by(hold, id) == @affects(@entries[hold.entry], id) }
@@ -113,8 +124,49 @@ pub fn Farm.trace(self) -> Trace {
   trace
 }
 
-// Does the same for just one dose or birth, such as one that was entered late. It names a
-// collection even if another hold affects it too.
+// Of a cow's holds that wait for the same unknown period, keeps just the first. It covers all that
+// the others do, and each of them would list all of her later milk again.
+fn without_repeats(holds: [Hold]) -> List<Hold> {
+  claim every hold: Hold {
+    result.has(hold) == (holds.has(hold) and not any other in holds { repeats(hold, other) })
+  }
+
+  claim every hold in holds {
+    result.has(hold) or any first in result { repeats(hold, first) }
+  }
+
+  var firsts = Map<(Name, Cause), (Time, Name)>()
+  for done, hold in holds {
+    invariant every other in holds[..done] {
+      if other.period is none {
+        firsts.get((other.cow, other.cause)) is some(first) and first <= (other.start, other.entry)
+      }
+    }
+
+    invariant every key, first in firsts {
+      any other in holds {
+        other.period is none
+          and (other.cow, other.cause) == key
+          and (other.start, other.entry) == first
+      }
+    }
+
+    if hold.period is none {
+      place = (hold.start, hold.entry)
+      key = (hold.cow, hold.cause)
+      if firsts.get(key) is some(first) and first <= place { continue }
+      firsts[key] = place
+    }
+  }
+
+  holds.filter(
+    hold => hold.period is not none
+      or firsts.get((hold.cow, hold.cause)) == (hold.start, hold.entry)
+  )
+}
+
+// Traces just one dose or birth, such as one that was entered late. It names a collection even if
+// another hold affects it too.
 pub fn Farm.trace_entry(self, source: Name) -> Trace fails Refusal {
   claim succeeds == (@entries.get(source) is some(entry) and entry.event is :dose(_, _) | :birth(_))
   claim if succeeds {

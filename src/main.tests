@@ -138,6 +138,27 @@ test "a dose for a misspelled cow gets a warning" with scenarios {
   })
 }
 
+test "a dose holds a Turkish cow whose name was typed in capitals" with scenarios {
+  with_files(() => {
+    write_file(
+      "journal",
+      """
+        milking m0 2026-12-01T06:00:00Z SARIKIZ
+        collection c0 2026-12-01T09:00:00Z
+        dose d1 2027-01-01T00:00:00Z SARIKIZ pen
+        milking m1 2027-01-02T06:00:00Z Sarıkız
+        collection c1 2027-01-02T09:00:00Z
+        """,
+    )
+    expected = """
+      1 collection affected
+      collection c1 at 2027-01-02T09:00:00Z
+        sarikiz in milking m1 at 2027-01-02T06:00:00Z, held by dose d1 (pen) until 2027-01-03T00:00:00Z
+      """
+    expect run_command("trace periods journal") == prints(expected)
+  })
+}
+
 // Runs every kind of question on the drawn files, and compares all that's printed with the model.
 fn check_answers(farm: Drawn, seed: u64) {
   var rng = random.new(seed)

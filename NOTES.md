@@ -35,8 +35,8 @@ SPEC.md leaves these open. Each has the answer that the program gives today.
 - A trace counts milk under an unknown period as withheld, and says so. It covers every collection
   that's entered, whatever the clock says.
 - A trace of one dose names a collection even if another hold had already affected it.
-- Case in names follows Unicode's default rules, which pair I with i. So the Turkish "IŞIK" and "Işık"
-  are two different cows.
+- In names, I, i and the Turkish İ and ı are one letter, which is printed as i. So "IŞIK" and "Işık"
+  are the same cow, but so are "Sıla" and "Sila". Other accents count.
 - All kinds of entry share one set of ids. A canceled id can be used again.
 - Lines end in LF or CR LF. A lone CR is refused, and so is any other kind of line break inside a
   comment, since it could hide an entry.

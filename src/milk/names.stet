@@ -12,9 +12,24 @@ Name is Shown {
   fn text(self) -> Text { @key }
 }
 
-pub fn Name.new(typed: Str) -> Name { Name { key: unicode.name_key(typed) } }
+pub fn Name.new(typed: Str) -> Name {
+  key = unicode.name_key(typed)
+  Name { key: if key.is_ascii() { key } else { with_plain_i(key) } }
+}
+
+// Turkish pairs I with ı and İ with i, while other languages pair I with i. So case is only sure to
+// be ignored if all four count as one letter. In a key, İ is an i followed by a dot above.
+fn with_plain_i(key: Str) -> Text {
+  var plain = ""
+  for char in unicode.nfd(key).chars {
+    if char == '\u{307}' and plain.ends_with("i") { continue }
+    plain.push_char(if char == 'ı' { 'i' } else { char })
+  }
+
+  unicode.nfc(plain)
+}
 
 expect Name(" Daisy ") == Name("daisy")
 expect Name("ZOË") == Name("zoe\u{308}")
 expect Name("Zoë") != Name("Zoe")
-expect Name("IŞIK") != Name("Işık")
+expect Name("IŞIK") == Name("Işık")

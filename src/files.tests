@@ -88,6 +88,11 @@ test "a comment can't hide an entry behind another kind of line break" {
     == "1: lines have to end in LF or CR LF"
 }
 
+test "a form feed can't turn a cancellation into two more cows" {
+  expect journal_error("collection c1 {noon}\nmilking m1 {noon} daisy\u{c}cancel c1")
+    == "2: lines have to end in LF or CR LF"
+}
+
 test "a time needs a real date and an offset" {
   at = each("2027-01-01", "2027-01-01T12:00:00", "2027-02-29T12:00:00Z")
   expect journal_error("collection c1 {at}")

@@ -1,3 +1,4 @@
+import ./drawn { LineCount, draw }
 import ./milk/samples { birth, collection, dose, hours, milking }
 
 fn periods(text: Str) -> Map<Cause, Period> {
@@ -91,6 +92,17 @@ test "a comment can't hide an entry behind another kind of line break" {
 test "a form feed can't turn a cancellation into two more cows" {
   expect journal_error("collection c1 {noon}\nmilking m1 {noon} daisy\u{c}cancel c1")
     == "2: lines have to end in LF or CR LF"
+}
+
+test "no two lines are read as one, whatever breaks them" (seed: u64, count: LineCount) {
+  text = draw(seed, 3, count).journal_text
+  lines = text.lines().filter(line => not line.is_blank())
+  for index in 1..lines.size {
+    for break_mark in ["\r", "\u{b}", "\u{c}", "\u{85}", "\u{2028}", "\u{2029}"] {
+      joined = lines[..index].join("\n") + break_mark + lines[index]
+      expect journal_error(joined).starts_with("{index}: ")
+    }
+  }
 }
 
 test "a time needs a real date and an offset" {

@@ -39,7 +39,7 @@ SPEC.md leaves these open. Each has the answer that the program gives today.
   are the same cow, but so are "Sıla" and "Sila". Other accents count.
 - All kinds of entry share one set of ids. A canceled id can be used again.
 - Lines end in LF or CR LF. A lone CR is refused, and so is any other kind of line break inside a
-  comment, since it could hide an entry.
+  line, since it could hide an entry.
 - The periods file may give each period only once.
 - There's no register of cows. The library calls a cow with no holds clear, but the command refuses
   to answer for one that no entry names. It warns of a cow who has a dose or a birth but is in no

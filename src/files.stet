@@ -62,15 +62,14 @@ pub fn read_journal(text: Str, edit farm: Farm) fails BadLine {
 fn each_line(text: Str, handle: fn([Str]) fails Problem | Refusal) fails BadLine {
   for index, line in text.lines() {
     {
-      // In a file whose lines end in CR alone, one comment would hide all that follows it.
-      if line.has('\r') { fail Problem.stray_line_break }
-      words = line.words().list()
-      if words.first() is some(first) and not first.starts_with("#") {
-        handle(words)
-      } else if line.trim().chars.any(is_rare_line_break) {
-        // An editor may show the rest of this comment as an entry on a line of its own.
+      // An editor may show what follows such a break as an entry on a line of its own, while here
+      // it would be part of a comment, or more cows in a milking.
+      if line.has('\r') or line.trim().chars.any(is_rare_line_break) {
         fail Problem.stray_line_break
       }
+
+      words = line.words().list()
+      if words.first() is some(first) and not first.starts_with("#") { handle(words) }
     } catch problem {
       fail BadLine { number: index + 1, message: "{problem}" }
     }

@@ -44,7 +44,8 @@ other line that can't be understood stops the command, with no answer.
 | journal | `correct`, then one of those four | Replaces the earlier entry with that ID |
 | journal | `cancel ID` | Removes the earlier entry with that ID |
 
-A PERIOD is hours or days, as in `96h`, `4d` or `1d12h`. A TIME needs its offset from UTC, as in
+A PERIOD is hours or days, as in `96h`, `4d`, `1d12h` or `4.5d`, or else `0`. A dot is always a
+decimal point, so `1.200h` isn't 1,200 hours. A TIME needs its offset from UTC, as in
 `2027-01-06T05:30:00+01:00`, and is printed in UTC. Names and ids have letters, digits and `- _ . /`,
 in either case. Entries needn't be in order of time, so you only ever add to the journal, and it
 keeps the history of each correction.

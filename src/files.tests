@@ -28,6 +28,11 @@ test "periods are in hours or days" {
   expect read[:dose(Name("salve"))] == hours(0)
 }
 
+test "a period can have a decimal point, or be a bare 0" {
+  (period, length) = each(("4.5d", 108h), ("1.200h", 72m), ("0", 0h))
+  expect periods("birth {period}")[:birth] == length
+}
+
 test "a period that's unclear, negative or too long is refused" {
   period = each("4", "6m", "-1h", "h", "4 d", "4days", "3652426d", "99999999999999999999d", "")
   expect periods("\nbirth {period}") fails BadLine { number: 2, .. }

@@ -10,6 +10,17 @@ SPEC.md leaves these open. Each has the answer that the program gives today.
   applies to every dose of that medicine. If a product's period really changes, give it a new name.
 - **What if no period was supplied for giving birth?** The cow stays on hold, as she does for a
   medicine with no known period.
+- **Should an entry that's dated in the future get a warning?** It gets none. A dose typed as 2072
+  for 2027 leaves the cow plain "clear" today, and a collection with that slip is named for milk
+  that's really still in the tank.
+- **Should there be a register of cows?** There's none, so "dasy" in one milking, "017" for "17" or
+  "ZOE" for "Zoé" is another cow, whose milk no dose holds. The warning below misses that once the
+  dosed spelling is in any milking.
+- **May a correction change an entry's kind?** Yes. So `correct dose c1 …`, a slip for `d1`, erases
+  collection c1 without a word. Refusing it would mean canceling and entering again to change a kind.
+- **Should a file's last line have to end in a line break?** No, since some editors leave it off. So
+  a file that's cut short can pass, as when `1d12h` becomes `1d`, and an entry that's appended to an
+  unfinished comment becomes part of it.
 
 ## What must always hold
 1. A cow is never called clear while a dose or a birth still holds her milk, and never held when

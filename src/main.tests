@@ -159,6 +159,47 @@ test "a dose holds a Turkish cow whose name was typed in capitals" with scenario
   })
 }
 
+test "a correction with the wrong id can't erase a collection" with scenarios {
+  with_files(() => {
+    write_file(
+      "journal",
+      """
+        milking m1 2027-01-02T06:00:00Z daisy bella
+        collection c1 2027-01-02T09:00:00Z
+        dose d1 2027-01-01T07:00:00Z daisy pen
+        correct dose c1 2027-01-01T08:00:00Z daisy pen
+        """,
+    )
+    expect run_command("trace periods journal")
+      == refuses(1, "journal:4: entry c1 is a collection, so it can't be corrected to a dose")
+  })
+}
+
+test "an entry's kind is changed by canceling it and entering it again" with scenarios {
+  with_files(() => {
+    write_file("periods", "birth 4d\nmedicine penicillin 96h\n")
+    write_file(
+      "journal",
+      """
+        milking m1 2027-01-02T06:00:00Z daisy bella
+        collection c1 2027-01-02T09:00:00Z
+        dose d1 2027-01-01T07:00:00Z daisy penicillin
+        correct dose d1 2027-01-01T08:00:00Z daisy penicillin
+        birth e1 2027-01-01T10:00:00Z bella
+        cancel e1
+        dose e1 2027-01-01T10:00:00Z bella penicillin
+        """,
+    )
+    expected = """
+      1 collection affected
+      collection c1 at 2027-01-02T09:00:00Z
+        bella in milking m1 at 2027-01-02T06:00:00Z, held by dose e1 (penicillin) until 2027-01-05T10:00:00Z
+        daisy in milking m1 at 2027-01-02T06:00:00Z, held by dose d1 (penicillin) until 2027-01-05T08:00:00Z
+      """
+    expect run_command("trace periods journal") == prints(expected)
+  })
+}
+
 // Runs every kind of question on the drawn files, and compares all that's printed with the model.
 fn check_answers(farm: Drawn, seed: u64) {
   var rng = random.new(seed)

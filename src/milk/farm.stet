@@ -5,7 +5,7 @@
 
 part tracing
 
-import ./entries { Entry }
+import ./entries { Entry, Event }
 import ./holds { Cause, Hold, Period, Time, is_within }
 import ./names { Name }
 import ./status {
@@ -16,6 +16,24 @@ import ./tank { Breach, Collection, Trace, carries, follow }
 pub type Farm {
   pub readonly periods: Map<Cause, Period>,
   pub readonly entries: Map<Name, Entry>,  // By an id that the caller chooses.
+}
+  // Canceling is the only way to lose a dose, a birth, a milking or a collection.
+  claim every pub method except [cancel] { keeps_entries(old self, self) }
+
+// Whether every entry is still there, and of the same kind.
+spec fn keeps_entries(before: Farm, after: Farm) -> Bool {
+  every id, was in before.entries {
+    after.entries.get(id) is some(now) and is_same_kind(was.event, now.event)
+  }
+}
+
+spec fn is_same_kind(was: Event, now: Event) -> Bool {
+  match was {
+    :dose(_, _) => now is :dose(_, _)
+    :birth(_) => now is :birth(_)
+    :milking(_) => now is :milking(_)
+    :collection => now is :collection
+  }
 }
 
 pub type Refusal = id_in_use(Name) | no_such_entry(Name) | not_dose_or_birth(Name)

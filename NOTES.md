@@ -16,8 +16,6 @@ SPEC.md leaves these open. Each has the answer that the program gives today.
 - **Should there be a register of cows?** There's none, so "dasy" in one milking, "017" for "17" or
   "ZOE" for "Zoé" is another cow, whose milk no dose holds. The warning below misses that once the
   dosed spelling is in any milking.
-- **May a correction change an entry's kind?** Yes. So `correct dose c1 …`, a slip for `d1`, erases
-  collection c1 without a word. Refusing it would mean canceling and entering again to change a kind.
 - **Should a file's last line have to end in a line break?** No, since some editors leave it off. So
   a file that's cut short can pass, as when `1d12h` becomes `1d`, and an entry that's appended to an
   unfinished comment becomes part of it.
@@ -33,6 +31,7 @@ SPEC.md leaves these open. Each has the answer that the program gives today.
    came after the hold ended.
 6. A collection with none of that milk is never named.
 7. Correcting or canceling an entry changes that entry alone, and a refused entry changes nothing.
+8. A correction never changes an entry's kind, and a refused one changes nothing.
 
 ## Other rules
 - A hold covers the very moment of the dose or the birth, and nothing earlier. Milk taken at the

@@ -41,14 +41,14 @@ other line that can't be understood stops the command, with no answer.
 | journal | `birth ID TIME COW` | |
 | journal | `milking ID TIME COW...` | These cows' milk went into the tank |
 | journal | `collection ID TIME` | A truck emptied the tank |
-| journal | `correct`, then one of those four | Replaces the earlier entry with that ID |
+| journal | `correct`, then one of those four | Replaces the earlier entry with that ID, which has to be of the same kind |
 | journal | `cancel ID` | Removes the earlier entry with that ID |
 
 A PERIOD is hours or days, as in `96h`, `4d`, `1d12h` or `4.5d`, or else `0`. A dot is always a
 decimal point, so `1.200h` isn't 1,200 hours. A TIME needs its offset from UTC, as in
 `2027-01-06T05:30:00+01:00`, and is printed in UTC. Names and ids have letters, digits and `- _ . /`,
 in either case. Entries needn't be in order of time, so you only ever add to the journal, and it
-keeps the history of each correction.
+keeps the history of each correction. To change an entry's kind, cancel it and enter it again.
 
 ## The library
 It's in src/milk, and uses no files and no clock. Add it with `stet add PATH/src/milk dairy/milk`.
@@ -97,6 +97,8 @@ Proved of the library, for any entries and periods:
   later ones for the same unknown period.
 - Recording, correcting or canceling changes that one entry, and a refusal changes nothing. Setting
   a period changes that one period.
+- A correction is accepted just when there's an entry with its id, and of its kind. Nothing but
+  canceling removes an entry, and nothing changes an entry's kind.
 - `never_milked` has just the cows with a dose or a birth who are in no milking.
 - No call panics, unless memory runs out.
 

@@ -85,13 +85,16 @@ fn Drawn.draw_line(edit self, edit rng: Rng, herd: [Text]) -> List<Text> {
   while @rows.any(row => row.id == "e{number}") { number += 1 }
   var id = "e{number}"
 
+  var fact = draw_fact(edit rng, herd)
   if @rows.size > 0 and rng.below(4) == 0 {
-    id = @rows.remove(rng.below(@rows.size)).id
+    mistaken = @rows.remove(rng.below(@rows.size))
+    id = mistaken.id
     if rng.below(2) == 0 { return ["cancel", any_case(edit rng, id)] }
     words.push("correct")
+    while kind_of(fact) != kind_of(mistaken.fact) { fact = draw_fact(edit rng, herd) }
   }
 
-  row = Row { id, at: draw_hour(edit rng), fact: draw_fact(edit rng, herd) }
+  row = Row { id, at: draw_hour(edit rng), fact }
   @rows.push(row)
   words + @words_of(edit rng, row)
 }
@@ -114,15 +117,28 @@ fn draw_fact(edit rng: Rng, herd: [Text]) -> Fact {
   }
 }
 
+fn kind_of(fact: Fact) -> Text {
+  match fact {
+    :treated(_, "birth") => "birth"
+    :treated(_, _) => "dose"
+    :milked(_) => "milking"
+    :collected => "collection"
+  }
+}
+
 fn Drawn.words_of(self, edit rng: Rng, row: Row) -> List<Text> {
-  (kind, names): (Text, List<Text>) = match row.fact {
-    :treated(cow, "birth") => ("birth", [cow])
-    :treated(cow, medicine) => ("dose", [cow, medicine])
-    :milked(cows) => ("milking", cows)
-    :collected => ("collection", [])
+  names: List<Text> = match row.fact {
+    :treated(cow, "birth") => [cow]
+    :treated(cow, medicine) => [cow, medicine]
+    :milked(cows) => cows
+    :collected => []
   }
 
-  var words: List<Text> = [kind, any_case(edit rng, row.id), @any_stamp(edit rng, row.at)]
+  var words: List<Text> = [
+    kind_of(row.fact),
+    any_case(edit rng, row.id),
+    @any_stamp(edit rng, row.at),
+  ]
   for name in names { words.push(any_case(edit rng, name)) }
   words
 }

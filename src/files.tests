@@ -123,7 +123,8 @@ test "a stray mark can't turn a cow into another" {
 }
 
 test "a damaged journal is read or refused, without a panic" (position: u8, byte: u8?) {
-  var bytes = copy "dose d {noon} a b\ncorrect milking d {noon} a\ncancel d".bytes
+  var bytes =
+    copy "dose d {noon} a b\nmilking m {noon} a\ncorrect milking m {noon} b\ncancel d".bytes
   index = position % bytes.size
   if byte is some(new) { bytes[index] = new } else { bytes.truncate(index) }
   _ = journal_error(bytes.utf8_lossy())

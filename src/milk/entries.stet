@@ -9,5 +9,16 @@ pub type Event =
   | milking(cows: Set<Name>)  // These cows' milk went into the tank.
   | collection                // A truck emptied the tank.
 
+pub type Kind = dose | birth | milking | collection
+
+pub fn Event.kind(self) -> Kind {
+  match self {
+    :dose(_, _) => :dose
+    :birth(_) => :birth
+    :milking(_) => :milking
+    :collection => :collection
+  }
+}
+
 // `at` is when the event happened. When it was entered makes no difference, so that isn't kept.
 pub data Entry { at: Time, event: Event }

@@ -5,7 +5,7 @@
 
 part tracing
 
-import ./entries { Entry, Event }
+import ./entries { Entry, Event, Kind }
 import ./holds { Cause, Hold, Period, Time, is_within }
 import ./names { Name }
 import ./status {
@@ -36,7 +36,11 @@ spec fn is_same_kind(was: Event, now: Event) -> Bool {
   }
 }
 
-pub type Refusal = id_in_use(Name) | no_such_entry(Name) | not_dose_or_birth(Name)
+pub type Refusal =
+  | id_in_use(Name)
+  | no_such_entry(Name)
+  | not_dose_or_birth(Name)
+  | other_kind(id: Name, recorded: Kind, given: Kind)
 
 Refusal is Shown {
   fn text(self) -> Text {
@@ -44,6 +48,8 @@ Refusal is Shown {
       :id_in_use(id) => "there's already an entry {id}"
       :no_such_entry(id) => "there's no entry {id}"
       :not_dose_or_birth(id) => "entry {id} isn't a dose or a birth"
+      :other_kind(id, recorded, given) =>
+        "entry {id} is a {recorded.name}, so it can't be corrected to a {given.name}"
     }
   }
 }
@@ -82,16 +88,19 @@ pub fn Farm.record(edit self, id: Name, entry: Entry) fails Refusal {
   @entries[id] = entry
 }
 
-// Replaces a mistaken entry, as if it had been right from the start.
+// Replaces a mistaken entry, as if it had been right from the start. It has to keep its kind, or a
+// slip in the id could erase a collection. To change a kind, cancel the entry and record it again.
 pub fn Farm.correct(edit self, id: Name, entry: Entry) fails Refusal {
-  claim succeeds == (old @entries).has(id)
+  claim succeeds == ((old @entries).get(id) is some(was) and is_same_kind(was.event, entry.event))
   claim if succeeds {
     @entries.get(id) == entry and changes_only(id, old self, self)
   }
 
   claim if fails { identical(self, old self) }
 
-  if not @entries.has(id) { fail :no_such_entry(id) }
+  recorded = (@entries.get(id) else fail :no_such_entry(id)).event.kind()
+  given = entry.event.kind()
+  if given != recorded { fail :other_kind(id, recorded, given) }
   @entries[id] = entry
 }
 

@@ -62,6 +62,28 @@ test "an id can't be used twice, and only what's there can be corrected or cance
   expect farm == before
 }
 
+test "a correction to another kind is refused, with the id and both kinds" {
+  kinds: List<(Str, Entry)> = [
+    ("dose", dose(1, "daisy", "penicillin")),
+    ("birth", birth(2, "daisy")),
+    ("milking", milking(3, "daisy")),
+    ("collection", collection(4)),
+  ]
+
+  (recorded, entry) = kinds[each(0..4)]
+  (given, correction) = kinds[each(0..4)]
+  before = farm_with([("e1", entry)])
+  var farm = copy before
+  if given == recorded {
+    expect farm.correct(Name("E1"), correction) succeeds
+  } else {
+    expect farm.correct(Name("E1"), correction) fails refusal
+      and "{refusal}" == "entry e1 is a {recorded}, so it can't be corrected to a {given}"
+  }
+
+  expect farm == before
+}
+
 fn named(trace: Trace) -> Text { trace.loads.map(load => load.collection.id.key).join(" ") }
 
 // Daisy is milked before every truck but c3. No dose has been entered yet.

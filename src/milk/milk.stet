@@ -21,6 +21,7 @@ pub type Period = holds.Period
 pub type Cause = holds.Cause
 pub type Entry = entries.Entry
 pub type Event = entries.Event
+pub type Kind = entries.Kind
 
 // What it answers.
 pub type Refusal = farm.Refusal

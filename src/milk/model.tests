@@ -31,6 +31,15 @@ fn entry_for(at: Int, fact: Fact) -> Entry {
   }
 }
 
+fn kind_of(fact: Fact) -> Text {
+  match fact {
+    :treated(_, :calving) => "birth"
+    :treated(_, _) => "dose"
+    :milked(_, _) => "milking"
+    :collected => "collection"
+  }
+}
+
 // Takes the steps in both a farm and the model.
 fn play(steps: [Step]) -> (Farm, Model) {
   var farm = Farm(), rows = List<Row>(), periods = Map<Reason, Int>()
@@ -42,8 +51,12 @@ fn play(steps: [Step]) -> (Farm, Model) {
       }
       :correct(pick, at, fact) => if rows.size > 0 {
         edit row = rows[pick % rows.size]
-        farm.correct(Name(row.id), entry_for(at, fact))
-        (row.at, row.fact) = (at, fact)
+        if kind_of(fact) == kind_of(row.fact) {
+          farm.correct(Name(row.id), entry_for(at, fact))
+          (row.at, row.fact) = (at, fact)
+        } else {
+          expect farm.correct(Name(row.id), entry_for(at, fact)) fails :other_kind(_, _, _)
+        }
       }
       :cancel(pick) => if rows.size > 0 { farm.cancel(Name(rows.remove(pick % rows.size).id)) }
       :set_period(reason, period) => {

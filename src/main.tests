@@ -200,6 +200,83 @@ test "an entry's kind is changed by canceling it and entering it again" with sce
   })
 }
 
+const pen_96h = "birth 4d\nmedicine penicillin 96h\n"
+const misspelled = """
+  milking m0 2026-12-31T06:00:00Z daisy bella
+  collection c0 2026-12-31T09:00:00Z
+  dose d1 2027-01-01T07:00:00Z daisy penicillin
+  milking m1 2027-01-02T06:00:00Z dasy bella
+  collection c1 2027-01-02T09:00:00Z
+  """
+
+test "a cow who isn't in the herd stops the trace, until her entries are mended" with scenarios {
+  with_files(() => {
+    write_file("periods", "{pen_96h}herd daisy bella\n")
+    write_file("journal", misspelled)
+    expect run_command("trace periods journal")
+      == refuses(1, "dasy isn't in the herd, but milking m1 names her")
+
+    write_file("periods", "herd DAISY\n{pen_96h}herd Bella clover\n")
+    write_file(
+      "journal",
+      """
+        {misspelled}
+        correct milking m1 2027-01-02T06:00:00Z daisy bella
+        birth b1 2027-01-02T03:00:00Z bela
+        cancel b1
+        """,
+    )
+    expected = """
+      1 collection affected
+      collection c1 at 2027-01-02T09:00:00Z
+        daisy in milking m1 at 2027-01-02T06:00:00Z, held by dose d1 (penicillin) until 2027-01-05T07:00:00Z
+      """
+    expect run_command("trace periods journal") == prints(expected)
+  })
+}
+
+test "a dose for 017 stops the answer for 17" with scenarios {
+  with_files(() => {
+    write_file("periods", "{pen_96h}herd 17 18\n")
+    write_file(
+      "journal",
+      "milking m0 2026-12-31T06:00:00Z 17 18\ndose d1 2027-01-01T07:00:00Z 017 penicillin\n",
+    )
+    expect run_command("status periods journal --cow 17 --at 2027-01-02T06:00:00Z")
+      == refuses(1, "017 isn't in the herd, but dose d1 names her")
+  })
+}
+
+test "a listed cow whom no entry names gets no status" with scenarios {
+  with_files(() => {
+    write_file("periods", "{pen_96h}herd daisy bella clover\n")
+    write_file(
+      "journal",
+      """
+        milking m1 2027-01-02T06:00:00Z daisy bella
+        collection c1 2027-01-02T09:00:00Z
+        dose d1 2027-01-01T07:00:00Z daisy penicillin
+        """,
+    )
+    expected = """
+      bella: clear
+      daisy: HELD until 2027-01-05T07:00:00Z, by dose d1 (penicillin)
+        dose d1 (penicillin) from 2027-01-01T07:00:00Z until 2027-01-05T07:00:00Z
+      """
+    expect run_command("status periods journal --at 2027-01-02T06:00:00Z") == prints(expected)
+    expect run_command("status periods journal --cow clover")
+      == refuses(1, "no entry names the cow clover")
+  })
+}
+
+test "two names that count as one can't both be in the herd" with scenarios {
+  with_files(() => {
+    write_file("periods", "{pen_96h}herd daisy bella Sıla\nherd Sila\n")
+    expect run_command("trace periods journal")
+      == refuses(1, "periods:4: sila is already in the herd")
+  })
+}
+
 // Runs every kind of question on the drawn files, and compares all that's printed with the model.
 fn check_answers(farm: Drawn, seed: u64) {
   var rng = random.new(seed)

@@ -1,6 +1,6 @@
 // Works out all that the command should print for drawn files, by living through them hour by hour.
 // It shares no code with the program.
-import ./drawn { Drawn, last_entry_hour, longest_period }
+import ./drawn { Drawn, kind_of, last_entry_hour, longest_period }
 
 data Treatment { id: Text, cow: Text, cause: Text, start: Int, end: Int }
 
@@ -27,6 +27,23 @@ pub fn cows(farm: Drawn) -> List<Text> {
   }
 
   names.keys().sorted()
+}
+
+// Returns what's printed in place of an answer when these are the listed cows.
+pub fn unlisted(farm: Drawn, herd: [Text]) -> Text {
+  rows = farm.rows.sorted_by(row => (row.at, row.id))
+  var text = ""
+  for cow in cows(farm).filter(each => not herd.has(each)) {
+    first = rows.filter(row => match row.fact {
+      :treated(treated, _) => treated == cow
+      :milked(milked) => milked.has(cow)
+      :collected => false
+    })[0]
+
+    text += "milk: {cow} isn't in the herd, but {kind_of(first.fact)} {first.id} names her\n"
+  }
+
+  text
 }
 
 pub fn warnings(farm: Drawn) -> Text {

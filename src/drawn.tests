@@ -76,6 +76,18 @@ fn Drawn.draw_periods(edit self, edit rng: Rng) -> List<List<Text>> {
   lines
 }
 
+// Returns lines for a periods file that list these cows, in any order and any number to a line.
+pub fn herd_text(edit rng: Rng, cows: [Text]) -> Text {
+  var names = cows.map(cow => any_case(edit rng, cow))
+  rng.shuffle(edit names)
+  var text = ""
+  for index, name in names {
+    text += if index == 0 or rng.below(4) == 0 { "\nherd {name}" } else { " {name}" }
+  }
+
+  text
+}
+
 // Records, corrects or cancels an entry, and returns the words that say so.
 fn Drawn.draw_line(edit self, edit rng: Rng, herd: [Text]) -> List<Text> {
   var words = List<Text>()
@@ -117,7 +129,7 @@ fn draw_fact(edit rng: Rng, herd: [Text]) -> Fact {
   }
 }
 
-fn kind_of(fact: Fact) -> Text {
+pub fn kind_of(fact: Fact) -> Text {
   match fact {
     :treated(_, "birth") => "birth"
     :treated(_, _) => "dose"

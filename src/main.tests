@@ -2,7 +2,7 @@
 import random
 import server/scenarios { CommandResult, run_command, write_file }
 import ./answers
-import ./drawn { Drawn, HerdSize, LineCount, any_case, draw, draw_hour, pick }
+import ./drawn { Drawn, HerdSize, LineCount, any_case, draw, draw_hour, herd_text, pick }
 
 const periods = "birth 4d\nmedicine pen 48h\n"
 const journal = """
@@ -333,4 +333,39 @@ test "a bad line anywhere in a drawn journal gives no answer" (seed: u64, lines:
 test "full journals get the model's answers" with scenarios {
   seed = u64(each(0..12))
   with_files(() => check_answers(draw(seed, each(2, 300), 40), seed))
+}
+
+// Lists every cow that the drawn journal names, and then leaves some of them out.
+fn check_herd(farm: Drawn, seed: u64) {
+  var rng = random.new(seed)
+  var cows = answers.cows(farm)
+  whole = herd_text(edit rng, cows + ["sold"])
+  check_answers(Drawn { ..farm, periods_text: farm.periods_text + whole }, seed)
+  if cows.is_empty() { return }
+
+  rng.shuffle(edit cows)
+  herd = cows[1 + rng.below(cows.size)..] + ["sold"]
+  write_file("periods", farm.periods_text + herd_text(edit rng, herd))
+  stopped = CommandResult { exit_code: 1, stderr: answers.unlisted(farm, herd) }
+  for question in [
+    "trace periods journal",
+    "trace periods journal --entry e0",
+    "status periods journal",
+    "status periods journal --cow {pick(edit rng, herd)} --at {farm.utc_stamp(-1)}",
+  ] {
+    expect run_command(question) == stopped
+  }
+}
+
+test "a herd list changes no answer, or else stops them all" (
+  seed: u64,
+  cows: HerdSize,
+  lines: LineCount,
+) with scenarios {
+  with_files(() => check_herd(draw(seed, cows, lines), seed))
+}
+
+test "full journals are checked against the herd" with scenarios {
+  seed = u64(each(0..6))
+  with_files(() => check_herd(draw(seed, each(3, 300), 40), seed))
 }

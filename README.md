@@ -80,6 +80,9 @@ fn main() {
 A `Farm` also has `correct`, `cancel`, `trace`, `herd_status`, `cows` and `never_milked`. To save one,
 save its `periods` and `entries`, and give them to a new one in any order.
 
+`unlisted(herd)` gives the cows that an entry names but who aren't in that set, each with the id of
+her earliest entry. A `Farm` answers whatever it returns, so check that it's empty first.
+
 ## What's proved, and what's tested
 Proved of the library, for any entries and periods:
 - A cow is called held exactly when one of her doses or births withholds her milk, counting from
@@ -100,6 +103,8 @@ Proved of the library, for any entries and periods:
 - A correction is accepted just when there's an entry with its id, and of its kind. Nothing but
   canceling removes an entry, and nothing changes an entry's kind.
 - `never_milked` has just the cows with a dose or a birth who are in no milking.
+- `unlisted` has just the cows that an entry names and the herd lacks, once each and in order of
+  names. The entry given for each is her earliest, and of a tie, the one with the first id.
 - No call panics, unless memory runs out.
 
 Those proofs start from a `Farm`'s entries and periods, and stop at the values that it returns. Of the

@@ -3,7 +3,7 @@
 // A Farm keeps only what it's been told, and works out every answer afresh. So a late entry, a
 // correction or a new period counts everywhere at once, and no answer can be stale.
 
-part tracing
+part slips, tracing
 
 import ./entries { Entry, Event, Kind }
 import ./holds { Cause, Hold, Period, Time, is_within }

@@ -160,3 +160,24 @@ test "a corrected collection or milking moves the blame" {
   farm.correct(Name("m2"), milking(18, "bella"))
   expect named(farm.trace()) == "forgotten"
 }
+
+fn Farm.outside(self, herd: Str) -> List<Text> {
+  @unlisted(Set.of(herd.words().map(cow => Name(cow)))).map(each => "{each.cow} {each.entry}")
+}
+
+test "each unlisted cow comes with her earliest entry, and of a tie the first id" {
+  var farm = farm_with([
+    ("m2", milking(9, "daisy dasy zara")),
+    ("m1", milking(9, "dasy")),
+    ("x1", birth(8, "zara")),
+    ("d1", dose(20, "017", "penicillin")),
+    ("c1", collection(0)),
+  ])
+  expect farm.outside("DAISY 17") == ["017 d1", "dasy m1", "zara x1"]
+  expect farm.outside("") == ["017 d1", "daisy m2", "dasy m1", "zara x1"]
+
+  farm.correct(Name("d1"), dose(20, "17", "penicillin"))
+  farm.cancel(Name("m1"))
+  expect farm.outside("daisy 17 zara") == ["dasy m2"]
+  expect farm.outside("daisy 17 zara dasy").is_empty()
+}

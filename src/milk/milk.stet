@@ -32,3 +32,4 @@ pub type Trace = tank.Trace
 pub type Load = tank.Load
 pub type Collection = tank.Collection
 pub type Breach = tank.Breach
+pub type Unlisted = farm.Unlisted

@@ -1,0 +1,85 @@
+// Finds entries that look like slips of typing. These checks only read the farm, so they can't
+// change any of its answers.
+
+part of farm
+
+// A cow who isn't in the herd, with the id of the earliest entry that names her.
+pub data Unlisted { cow: Name, entry: Name }
+
+spec fn is_named_in(event: Event, cow: Name) -> Bool {
+  match event {
+    :dose(named, _) | :birth(named) => named == cow
+    :milking(cows) => cows.has(cow)
+    :collection => false
+  }
+}
+
+// Whether the entry with this id names the cow, and is first by time and then id of those that do.
+pub spec fn Farm.first_names(self, id: Name, cow: Name) -> Bool {
+  @entries.get(id) is some(first)
+    and is_named_in(first.event, cow)
+    and every other, entry in @entries {
+      if is_named_in(entry.event, cow) { (first.at, id) <= (entry.at, other) }
+    }
+}
+
+// Returns the cows that an entry names but who aren't in the herd, in order of their names. Check
+// that there are none before you trust an answer, since no dose holds a misspelled cow's milk.
+pub fn Farm.unlisted(self, herd: Set<Name>) -> List<Unlisted> {
+  claim every cow: Name {
+    result.any(each => each.cow == cow) == (@names_cow(cow) and not herd.has(cow))
+  }
+
+  claim every each in result { @first_names(each.entry, each.cow) }
+  claim every i in 1..result.size { result[i - 1].cow < result[i].cow }
+
+  var earliest = Map<Name, (Time, Name)>()
+  for id, entry in @entries {
+    invariant every cow, first in earliest {
+      not herd.has(cow)
+        and @entries.get(first.1) is some(naming)
+        and naming.at == first.0
+        and is_named_in(naming.event, cow)
+    }
+
+    invariant every other, done in @entries {
+      every cow: Name {
+        if not _rest.has(other) and is_named_in(done.event, cow) and not herd.has(cow) {
+          earliest.get(cow) is some(first) and first <= (done.at, other)
+        }
+      }
+    }
+
+    keep_earlier(edit earliest, cows_outside(herd, entry.event), (entry.at, id))
+  }
+
+  prove every cow: Name { earliest.has(cow) == (@names_cow(cow) and not herd.has(cow)) }
+  prove every cow, first in earliest { @first_names(first.1, cow) }
+  earliest.keys().sorted().map(cow => Unlisted { cow, entry: earliest[cow].1 })
+}
+
+// Gives each of the cows this time and id, unless she already has an earlier one.
+fn keep_earlier(edit earliest: Map<Name, (Time, Name)>, cows: Set<Name>, naming: (Time, Name)) {
+  claim every cow: Name {
+    was = (old earliest).get(cow)
+    earliest.get(cow)
+      == if cows.has(cow) and not (was is some(first) and first <= naming) { naming } else { was }
+  }
+
+  for cow in cows {
+    if earliest.get(cow) is some(first) and first <= naming { continue }
+    earliest[cow] = naming
+  }
+}
+
+fn cows_outside(herd: Set<Name>, event: Event) -> Set<Name> {
+  claim every cow: Name {
+    result.has(cow) == (is_named_in(event, cow) and not herd.has(cow))
+  }
+
+  match event {
+    :dose(cow, _) | :birth(cow) => Set.of([cow]).difference(herd)
+    :milking(cows) => cows.difference(herd)
+    :collection => Set()
+  }
+}

@@ -13,9 +13,6 @@ SPEC.md leaves these open. Each has the answer that the program gives today.
 - **Should an entry that's dated in the future get a warning?** It gets none. A dose typed as 2072
   for 2027 leaves the cow plain "clear" today, and a collection with that slip is named for milk
   that's really still in the tank.
-- **Should there be a register of cows?** There's none, so "dasy" in one milking, "017" for "17" or
-  "ZOE" for "Zoé" is another cow, whose milk no dose holds. The warning below misses that once the
-  dosed spelling is in any milking.
 - **Should a file's last line have to end in a line break?** No, since some editors leave it off. So
   a file that's cut short can pass, as when `1d12h` becomes `1d`, and an entry that's appended to an
   unfinished comment becomes part of it.
@@ -32,6 +29,8 @@ SPEC.md leaves these open. Each has the answer that the program gives today.
 6. A collection with none of that milk is never named.
 7. Correcting or canceling an entry changes that entry alone, and a refused entry changes nothing.
 8. A correction never changes an entry's kind, and a refused one changes nothing.
+9. With a herd list, I get no answer while an entry names a cow outside it.
+10. Neither a herd list nor a warning ever changes an answer that's given.
 
 ## Other rules
 - A hold covers the very moment of the dose or the birth, and nothing earlier. Milk taken at the
@@ -51,6 +50,9 @@ SPEC.md leaves these open. Each has the answer that the program gives today.
 - Lines end in LF or CR LF. A lone CR is refused, and so is any other kind of line break inside a
   line, since it could hide an entry.
 - The periods file may give each period only once.
-- There's no register of cows. The library calls a cow with no holds clear, but the command refuses
-  to answer for one that no entry names. It warns of a cow who has a dose or a birth but is in no
-  milking, since her name may be misspelled.
+- The library calls a cow with no holds clear, but the command refuses to answer for one that no
+  entry names, and leaves her out of the status, even if she's on the herd list.
+- The command warns of a cow who has a dose or a birth but is in no milking, since her name may be
+  misspelled. It does so with a herd list too.
+- Unlisted cows are reported in order of names, and of two earliest entries, the first id is given.
+  Those lines come alone, with no warnings, as a bad line's message does.

@@ -37,6 +37,7 @@ other line that can't be understood stops the command, with no answer.
 |-|-|-|
 | periods | `birth PERIOD` | The hold after giving birth |
 | periods | `medicine NAME PERIOD` | The hold after a dose of it |
+| periods | `herd COW...` | These cows are in the herd, or once were |
 | journal | `dose ID TIME COW MEDICINE` | TIME is when it was given |
 | journal | `birth ID TIME COW` | |
 | journal | `milking ID TIME COW...` | These cows' milk went into the tank |
@@ -49,6 +50,15 @@ decimal point, so `1.200h` isn't 1,200 hours. A TIME needs its offset from UTC, 
 `2027-01-06T05:30:00+01:00`, and is printed in UTC. Names and ids have letters, digits and `- _ . /`,
 in either case. Entries needn't be in order of time, so you only ever add to the journal, and it
 keeps the history of each correction. To change an entry's kind, cancel it and enter it again.
+
+### Catching slips
+The `herd` lines, however many there are, together list the herd. Keep cows that were sold on it. A
+name that's listed twice is a bad line. With no list, cows' names aren't checked against one. With a
+list, every cow in a dose, birth or milking has to be on it, once all corrections and cancellations
+are applied. Otherwise both commands give no answer, and exit with 1. Standard error has a line for
+each such cow, with her earliest entry:
+
+    milk: dasy isn't in the herd, but milking m1 names her
 
 ## The library
 It's in src/milk, and uses no files and no clock. Add it with `stet add PATH/src/milk dairy/milk`.
@@ -108,7 +118,10 @@ Proved of the library, for any entries and periods:
 - No call panics, unless memory runs out.
 
 Those proofs start from a `Farm`'s entries and periods, and stop at the values that it returns. Of the
-command, just one thing is proved: the words of a milking's line become just those cows.
+command, just two things are proved:
+- The words of a milking's line become just those cows.
+- Once a herd list has been read, no answer is printed while an entry names a cow outside it. Reading
+  the list is only tested, and so is that a complete list leaves every answer as it was.
 
 Only tested:
 - That no hold is listed twice for a cow, nor the same milk twice under a collection or in the tank,

@@ -14,6 +14,7 @@ type Problem =
   | bad_time(Text)
   | bad_period(Text)
   | repeated_period
+  | repeated_cow(Name)
   | stray_line_break
 
 Problem is Shown {
@@ -24,23 +25,37 @@ Problem is Shown {
       :bad_time(word) => "'{word}' isn't a time such as 2027-01-06T05:30:00+01:00"
       :bad_period(word) => "'{word}' isn't a period such as 96h or 4d, of 0 to 10,000 years"
       :repeated_period => "an earlier line already gives this period"
+      :repeated_cow(cow) => "{cow} is already in the herd"
       :stray_line_break => "lines have to end in LF or CR LF"
     }
   }
 }
 
-pub fn read_periods(text: Str, edit farm: Farm) fails BadLine {
-  each_line(text, words => {
-    (cause, period) = match words {
-      ["birth", period] => (Cause.birth, period)
-      ["medicine", medicine, period] => (Cause.dose(parse_name(medicine)), period)
-      else => fail Problem.expected("'birth PERIOD' or 'medicine NAME PERIOD'")
-    }
-
-    // If the later line simply won, a forgotten duplicate could shorten a hold.
-    if farm.periods.has(cause) { fail Problem.repeated_period }
-    farm.set_period(cause, parse_period(period))
+// Gives the farm its periods, and returns the herd, or none if the file doesn't list one.
+pub fn read_periods(text: Str, edit farm: Farm) -> Set<Name>? fails BadLine {
+  var herd = Set<Name>()
+  each_line(text, words => match words {
+    ["birth", period] => add_period(edit farm, :birth, period)
+    ["medicine", medicine, period] => add_period(edit farm, :dose(parse_name(medicine)), period)
+    ["herd", _, ..] => add_cows(edit herd, words[1..])
+    else => fail Problem.expected("'birth PERIOD' or 'medicine NAME PERIOD' or 'herd COW...'")
   })
+
+  if herd.is_empty() { none } else { herd }
+}
+
+fn add_period(edit farm: Farm, cause: Cause, period: Str) {
+  // If the later line simply won, a forgotten duplicate could shorten a hold.
+  if farm.periods.has(cause) { fail Problem.repeated_period }
+  farm.set_period(cause, parse_period(period))
+}
+
+fn add_cows(edit herd: Set<Name>, words: [Str]) {
+  for word in words {
+    // A repeat may be two cows whose names count as one.
+    cow = parse_name(word)
+    if not herd.add(cow) { fail Problem.repeated_cow(cow) }
+  }
 }
 
 pub fn read_journal(text: Str, edit farm: Farm) fails BadLine {

@@ -3,8 +3,13 @@ import ./milk/samples { birth, collection, dose, hours, milking }
 
 fn periods(text: Str) -> Map<Cause, Period> {
   var farm = Farm()
-  read_periods(text, edit farm)
+  _ = read_periods(text, edit farm)
   farm.periods
+}
+
+fn herd_in(text: Str) -> Set<Name>? {
+  var farm = Farm()
+  read_periods(text, edit farm)
 }
 
 fn journal(text: Str) -> Map<Name, Entry> {
@@ -43,6 +48,25 @@ test "a medicine can't have two periods" {
     number: 2,
     message: "an earlier line already gives this period",
   }
+}
+
+test "the herd is all of its lines together" {
+  expect herd_in("birth 4d\n# herd daisy") is none
+  expect herd_in("herd Daisy 17\nbirth 4d\nherd herd")
+    == Set.of([Name("daisy"), Name("17"), Name("herd")])
+}
+
+test "a herd's line needs a cow, and no cow can be listed twice" {
+  (line, message) = each(
+    ("herd", "expected 'birth PERIOD' or 'medicine NAME PERIOD' or 'herd COW...'"),
+    ("herd bella DAISY", "daisy is already in the herd"),
+    ("herd Sıla Sila", "sila is already in the herd"),
+    (
+      "herd bella,clover",
+      "'bella,clover' isn't a name, which has only letters, digits and - _ . /",
+    ),
+  )
+  expect herd_in("herd daisy\n{line}") fails bad and bad == BadLine { number: 2, message }
 }
 
 test "each kind of entry is read, with any offset from UTC" {

@@ -28,14 +28,33 @@ TraceOptions is cli.Cli { entry as "--entry ID" }
 // A mistake in a file or in the question.
 type Mistake { message: Text }
 
+// The entries name cows who aren't in the herd. There's a line for each.
+type OutsideHerd { lines: List<Text> }
+
+// If the periods file lists a herd, no answer is printed while an entry names a cow outside it.
+claim before io.write_stdout(_) {
+  last files.read_periods returned herd and last load returned farm and is_all_listed(farm, herd)
+}
+
+spec fn is_all_listed(farm: Farm, herd: Set<Name>?) -> Bool {
+  every cow: Name {
+    if herd is some(listed) and farm.names_cow(cow) { listed.has(cow) }
+  }
+}
+
 fn load(periods: cli.File, journal: cli.File) -> Farm {
   var farm = Farm()
-  files.read_periods(io.read_text(periods.path()), edit farm) catch files.BadLine(bad) {
+  herd = files.read_periods(io.read_text(periods.path()), edit farm) catch files.BadLine(bad) {
     fail Mistake { message: "{periods.text()}:{bad.number}: {bad.message}" }
   }
 
   files.read_journal(io.read_text(journal.path()), edit farm) catch files.BadLine(bad) {
     fail Mistake { message: "{journal.text()}:{bad.number}: {bad.message}" }
+  }
+
+  if herd is some(listed) {
+    lines = farm.unlisted(listed).map(each => "milk: {report.unlisted_text(farm, each)}")
+    if not lines.is_empty() { fail OutsideHerd { lines } }
   }
 
   for cow in farm.never_milked() {
@@ -77,6 +96,10 @@ fn main() -> u8 {
   text = answer(command) catch e {
     return match e {
       Mistake(mistake) => io.report(1, "milk: {system.unquoted_line(mistake.message)}")
+      OutsideHerd(outside) => {
+        for line in outside.lines { io.print_error(line) }
+        1
+      }
       Refusal(refusal) => io.report(1, "milk: {system.unquoted_line("{refusal}")}")
       io.Error(error) => io.report(2, "milk: {error}")
     }

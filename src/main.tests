@@ -69,7 +69,7 @@ test "a bad file gives no answer" with scenarios {
     write_file("bad", "\ncancel d9\n")
     expect run_command("status periods bad") == refuses(1, "bad:2: there's no entry d9")
     expect run_command("status journal periods")
-      == refuses(1, "journal:1: expected 'birth PERIOD' or 'medicine NAME PERIOD'")
+      == refuses(1, "journal:1: expected 'birth PERIOD' or 'medicine NAME PERIOD' or 'herd COW...'")
     expect run_command("status periods gone") == refuses(2, "\"gone\": no such file or folder")
     write_file("latin1", concat(["birth b1 2027-01-01T00:00:00Z zo", [0xeb]]))
     expect run_command("status periods latin1") == refuses(2, "\"latin1\": it isn't UTF-8 text")

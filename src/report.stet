@@ -1,7 +1,7 @@
 // Puts the library's answers into words.
 
 import time
-import ./milk/milk { Breach, Hold, Name, Status, Time, Trace }
+import ./milk/milk { Breach, Farm, Hold, Name, Status, Time, Trace, Unlisted }
 
 pub fn status_text(cow: Name, status: Status) -> Text {
   match status {
@@ -25,6 +25,11 @@ pub fn trace_text(trace: Trace) -> Text {
   if not trace.in_tank.is_empty() { text += "STILL IN THE TANK\n" }
   for breach in trace.in_tank { text += breach_text(breach) }
   text
+}
+
+pub fn unlisted_text(farm: Farm, unlisted: Unlisted) -> Text {
+  kind = farm.entries[unlisted.entry].event.kind()
+  "{unlisted.cow} isn't in the herd, but {kind.name} {unlisted.entry} names her"
 }
 
 fn breach_text(breach: Breach) -> Text {

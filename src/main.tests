@@ -277,6 +277,24 @@ test "two names that count as one can't both be in the herd" with scenarios {
   })
 }
 
+test "a dose typed as 2072 gets a warning, whatever time is asked about" with scenarios {
+  with_files(() => {
+    write_file("periods", pen_96h)
+    write_file(
+      "journal",
+      "milking m1 2027-01-05T06:00:00Z daisy bella\ndose d1 2072-01-04T07:00:00Z daisy penicillin\n",
+    )
+    stderr = "milk: warning: dose d1 is dated in the future, at 2072-01-04T07:00:00Z\n"
+    for option in ["", " --at 2072-01-04T06:00:00Z"] {
+      expect run_command("status periods journal{option}")
+        == CommandResult { stdout: "bella: clear\ndaisy: clear\n", stderr }
+    }
+
+    expect run_command("trace periods journal")
+      == CommandResult { stdout: "0 collections affected\n", stderr }
+  })
+}
+
 // Runs every kind of question on the drawn files, and compares all that's printed with the model.
 fn check_answers(farm: Drawn, seed: u64) {
   var rng = random.new(seed)

@@ -46,11 +46,19 @@ pub fn unlisted(farm: Drawn, herd: [Text]) -> Text {
   text
 }
 
-pub fn warnings(farm: Drawn) -> Text {
-  cows(farm)
+pub fn warnings(farm: Drawn, clock_hour: Int) -> Text {
+  unmilked = cows(farm)
     .filter(cow => not farm.rows.any(row => row.fact is :milked(milked) and milked.has(cow)))
     .map(cow => "milk: warning: {cow} is in no milking, so check how her name is spelled\n")
-    .join("")
+
+  future = farm.rows
+    .filter(row => row.at - clock_hour > 168)
+    .sorted_by(row => (row.at, row.id))
+    .map(
+      row => "milk: warning: {kind_of(row.fact)} {row.id} is dated in the future, at {farm.utc_stamp(row.at)}\n"
+    )
+
+  (unmilked + future).join("")
 }
 
 pub fn status(farm: Drawn, cow: Str, now: Int) -> Text {

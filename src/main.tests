@@ -1,6 +1,7 @@
 // These tests run the real main on a simulated machine.
 import random
-import server/scenarios { CommandResult, run_command, write_file }
+import time
+import server/scenarios { CommandResult, move_clock, run_command, write_file }
 import ./answers
 import ./drawn { Drawn, HerdSize, LineCount, any_case, draw, draw_hour, herd_text, pick }
 
@@ -300,7 +301,12 @@ fn check_answers(farm: Drawn, seed: u64) {
   var rng = random.new(seed)
   write_file("periods", farm.periods_text)
   write_file("journal", farm.journal_text)
-  stderr = answers.warnings(farm)
+
+  // The week ahead of the clock ends among the entries, and often at the very time of one.
+  clock_hour = draw_hour(edit rng) - 168 - 6 * rng.below(2)
+  hour_0 = time.parse(farm.utc_stamp(0)) else panic("that's a time")
+  move_clock(hour_0 + 1h * clock_hour - Clock.now())
+  stderr = answers.warnings(farm, clock_hour)
   expect run_command("trace periods journal")
     == CommandResult { stdout: answers.trace(farm, none), stderr }
 

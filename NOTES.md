@@ -10,9 +10,6 @@ SPEC.md leaves these open. Each has the answer that the program gives today.
   applies to every dose of that medicine. If a product's period really changes, give it a new name.
 - **What if no period was supplied for giving birth?** The cow stays on hold, as she does for a
   medicine with no known period.
-- **Should an entry that's dated in the future get a warning?** It gets none. A dose typed as 2072
-  for 2027 leaves the cow plain "clear" today, and a collection with that slip is named for milk
-  that's really still in the tank.
 - **Should a file's last line have to end in a line break?** No, since some editors leave it off. So
   a file that's cut short can pass, as when `1d12h` becomes `1d`, and an entry that's appended to an
   unfinished comment becomes part of it.
@@ -54,5 +51,7 @@ SPEC.md leaves these open. Each has the answer that the program gives today.
   entry names, and leaves her out of the status, even if she's on the herd list.
 - The command warns of a cow who has a dose or a birth but is in no milking, since her name may be
   misspelled. It does so with a herd list too.
+- Warnings of future dates come after those, in order of time and then id. They're about the entries
+  as they stand, and cover all of them, even with `--cow` or `--entry`.
 - Unlisted cows are reported in order of names, and of two earliest entries, the first id is given.
   Those lines come alone, with no warnings, as a bad line's message does.

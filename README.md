@@ -60,6 +60,11 @@ each such cow, with her earliest entry:
 
     milk: dasy isn't in the herd, but milking m1 names her
 
+Both commands also warn of each entry that's dated more than 7 days after the clock's time, whatever
+`--at` says. The answer and the exit code stay as they are.
+
+    milk: warning: dose d1 is dated in the future, at 2072-01-04T07:00:00Z
+
 ## The library
 It's in src/milk, and uses no files and no clock. Add it with `stet add PATH/src/milk dairy/milk`.
 
@@ -92,6 +97,7 @@ save its `periods` and `entries`, and give them to a new one in any order.
 
 `unlisted(herd)` gives the cows that an entry names but who aren't in that set, each with the id of
 her earliest entry. A `Farm` answers whatever it returns, so check that it's empty first.
+`future_entries(now)` gives the ids of the entries that are dated more than 7 days after that time.
 
 ## What's proved, and what's tested
 Proved of the library, for any entries and periods:
@@ -115,6 +121,8 @@ Proved of the library, for any entries and periods:
 - `never_milked` has just the cows with a dose or a birth who are in no milking.
 - `unlisted` has just the cows that an entry names and the herd lacks, once each and in order of
   names. The entry given for each is her earliest, and of a tie, the one with the first id.
+- `future_entries` has just the entries that are more than 7 days ahead, once each, in order of time
+  and then id.
 - No call panics, unless memory runs out.
 
 Those proofs start from a `Farm`'s entries and periods, and stop at the values that it returns. Of the

@@ -61,6 +61,10 @@ fn load(periods: cli.File, journal: cli.File) -> Farm {
     io.print_error("milk: warning: {cow} is in no milking, so check how her name is spelled")
   }
 
+  for id in farm.future_entries(Clock.now()) {
+    io.print_error("milk: warning: {report.future_text(farm, id)}")
+  }
+
   farm
 }
 

@@ -296,6 +296,15 @@ test "a dose typed as 2072 gets a warning, whatever time is asked about" with sc
   })
 }
 
+test "a course can be entered 7 days ahead, and no more, without a warning" with scenarios {
+  with_files(() => {
+    limit = Clock.now() + 168h
+    write_file("journal", "{journal}\ndose d3 {limit} daisy pen\ndose d4 {limit + 1s} daisy pen")
+    expect run_command("trace periods journal").stderr
+      == "milk: warning: dose d4 is dated in the future, at {time.Timestamp.of(limit + 1s)}\n"
+  })
+}
+
 // Runs every kind of question on the drawn files, and compares all that's printed with the model.
 fn check_answers(farm: Drawn, seed: u64) {
   var rng = random.new(seed)

@@ -32,6 +32,11 @@ pub fn unlisted_text(farm: Farm, unlisted: Unlisted) -> Text {
   "{unlisted.cow} isn't in the herd, but {kind.name} {unlisted.entry} names her"
 }
 
+pub fn future_text(farm: Farm, id: Name) -> Text {
+  entry = farm.entries[id]
+  "{entry.event.kind().name} {id} is dated in the future, at {time_text(entry.at)}"
+}
+
 fn breach_text(breach: Breach) -> Text {
   milking = "milking {breach.milking} at {time_text(breach.at)}"
   "  {breach.hold.cow} in {milking}, held by {cause_text(breach.hold)} {until_text(breach.hold)}\n"

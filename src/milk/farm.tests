@@ -181,3 +181,21 @@ test "each unlisted cow comes with her earliest entry, and of a tie the first id
   expect farm.outside("daisy 17 zara") == ["dasy m2"]
   expect farm.outside("daisy 17 zara dasy").is_empty()
 }
+
+fn Farm.ahead_of(self, now: Moment) -> List<Text> { @future_entries(now).map(id => id.key) }
+
+test "entries more than 7 days ahead are found, in order of time and then id" {
+  var farm = farm_with([
+    ("m1", milking(200, "daisy")),
+    ("c1", collection(200)),
+    ("x1", birth(169, "daisy")),
+    ("d1", dose(168, "daisy", "penicillin")),
+    ("old", collection(-200)),
+  ])
+  expect farm.ahead_of(hour(0)) == ["x1", "c1", "m1"]
+  expect farm.ahead_of(hour(0) - 1us) == ["d1", "x1", "c1", "m1"]
+
+  farm.correct(Name("m1"), milking(0, "daisy"))
+  farm.cancel(Name("x1"))
+  expect farm.ahead_of(hour(0)) == ["c1"]
+}

@@ -83,3 +83,23 @@ fn cows_outside(herd: Set<Name>, event: Event) -> Set<Name> {
     :collection => Set()
   }
 }
+
+// A course of doses may be entered this far ahead.
+const max_ahead = 24h * 7
+
+// Returns the ids of the entries that are dated more than 7 days after `now`, in order of time and
+// then id. A dose with a slip in its year holds nothing today, so the cow passes for clear.
+pub fn Farm.future_entries(self, now: Moment) -> List<Name> {
+  claim every id: Name {
+    result.has(id)
+      == (@entries.get(id) is some(entry) and entry.at.micros() - now.micros() > 7 * 86_400_000_000)
+  }
+
+  claim every i in 1..result.size {
+    (@entries[result[i - 1]].at, result[i - 1]) < (@entries[result[i]].at, result[i])
+  }
+
+  @entries.keys()
+    .filter(id => @entries[id].at - max_ahead > now)
+    .sorted_by(id => (@entries[id].at, id))
+}

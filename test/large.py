@@ -12,9 +12,16 @@ def stamp(hour):
     return moment.strftime("%Y-%m-%dT%H:%M:%SZ")
 
 
-def run(command, *options):
+def attempt(command, *options):
     args = [os.environ["PROGRAM"], command, "periods", "journal", *options]
-    return subprocess.run(args, check=True, stdout=subprocess.PIPE, text=True).stdout.splitlines()
+    done = subprocess.run(args, capture_output=True, text=True)
+    return done.returncode, done.stdout.splitlines(), done.stderr.splitlines()
+
+
+def run(command, *options):
+    code, lines, errors = attempt(command, *options)
+    assert (code, errors) == (0, []), errors
+    return lines
 
 
 def named(lines):
@@ -57,3 +64,18 @@ assert named(run("trace", "--entry", "d2000-7")) == ["c2001"]
 status = run("status", "--at", stamp(2000 * 24 + 18))
 assert {line.split(":")[0] for line in status if ": HELD" in line} == {f"cow{n}" for n in range(100)}
 assert sum(": clear" in line for line in status) == COWS - 100
+
+# With just one cow listed, each of the others gets a line.
+with open("periods", "a") as periods:
+    print("herd cow0", file=periods)
+others = sorted(herd.split()[1:])
+errors = [f"milk: {cow} isn't in the herd, but milking am0 names her" for cow in others]
+assert attempt("trace") == (1, [], errors)
+
+# Neither the whole list nor a warning, which is by the real clock, changes the trace.
+with open("periods", "a") as periods:
+    print("herd", *others, file=periods)
+with open("journal", "a") as journal:
+    print("collection slip 9026-01-01T09:00:00Z", file=journal)
+warning = "milk: warning: collection slip is dated in the future, at 9026-01-01T09:00:00Z"
+assert attempt("trace") == (0, expected, [warning])

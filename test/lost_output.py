@@ -16,3 +16,12 @@ for command in ["status", "trace"]:
     done = subprocess.run(args, stdout=reader, stderr=subprocess.PIPE, text=True)
     assert done.returncode == 3, done
     assert done.stderr.startswith("milk: output was lost: "), done
+
+# A warning that couldn't be written changes neither the answer nor the exit code.
+with open("journal", "a") as journal:
+    print("collection c1 9027-01-01T09:00:00Z", file=journal)
+reader, writer = os.pipe()
+os.close(reader)
+args = [os.environ["PROGRAM"], "trace", "periods", "journal"]
+done = subprocess.run(args, stdout=subprocess.PIPE, stderr=writer, text=True)
+assert done.returncode == 0 and done.stdout.startswith("1 collection affected\n"), done

@@ -36,6 +36,9 @@ claim before io.write_stdout(_) {
   last files.read_periods returned herd and last load returned farm and is_all_listed(farm, herd)
 }
 
+// There's no other way to print an answer. The `cli` calls print only the help and usage.
+claim never uses Stdout except [io.write_stdout, cli.read, cli.report]
+
 spec fn is_all_listed(farm: Farm, herd: Set<Name>?) -> Bool {
   every cow: Name {
     if herd is some(listed) and farm.names_cow(cow) { listed.has(cow) }

@@ -1,18 +1,7 @@
 # Notes
 
 ## Open questions
-SPEC.md leaves these open. Each has the answer that the program gives today.
-
-- **Which truck takes milk that entered the tank at the very moment of a collection?** That
-  collection does, whichever was entered first. If the milking really came just after, its time
-  has to say so, or the wrong collection is named.
-- **Does a changed period apply to earlier doses?** Yes. A change is taken as a correction, so it
-  applies to every dose of that medicine. If a product's period really changes, give it a new name.
-- **What if no period was supplied for giving birth?** The cow stays on hold, as she does for a
-  medicine with no known period.
-- **Should a file's last line have to end in a line break?** No, since some editors leave it off. So
-  a file that's cut short can pass, as when `1d12h` becomes `1d`, and an entry that's appended to an
-  unfinished comment becomes part of it.
+None.
 
 ## What must always hold
 1. A cow is never called clear while a dose or a birth still holds her milk, and never held when
@@ -32,12 +21,17 @@ SPEC.md leaves these open. Each has the answer that the program gives today.
 ## Other rules
 - A hold covers the very moment of the dose or the birth, and nothing earlier. Milk taken at the
   very moment that it ends is clear. A period of 0 holds nothing.
+- A changed period applies to earlier doses too. If a product's period really changes, give it a new
+  name.
+- A birth with no period holds the cow, as a medicine with no known period does.
 - A day is 24 hours, even when the clocks change.
 - If a later dose or birth is already entered and leaves no gap, it's part of the wait.
 - Of holds that end together, the reason given is the one that began first, and then the first id.
 - A milking has one time, which is when its milk entered the tank. A milking during a hold is
   accepted, since it happened, and shows up in the trace.
 - A collection empties the tank completely. Two at the same moment share it, so both are named.
+- Milk that enters the tank at the very moment of a collection goes with that collection alone,
+  whichever was entered first.
 - A trace counts milk under an unknown period as withheld, and says so. It covers every collection
   that's entered, whatever the clock says.
 - A trace of one dose names a collection even if another hold had already affected it.
@@ -45,7 +39,7 @@ SPEC.md leaves these open. Each has the answer that the program gives today.
   are the same cow, but so are "Sıla" and "Sila". Other accents count.
 - All kinds of entry share one set of ids. A canceled id can be used again.
 - Lines end in LF or CR LF. A lone CR is refused, and so is any other kind of line break inside a
-  line, since it could hide an entry.
+  line, since it could hide an entry. A file needn't end in a line break.
 - The periods file may give each period only once.
 - The library calls a cow with no holds clear, but the command refuses to answer for one that no
   entry names, and leaves her out of the status, even if she's on the herd list.

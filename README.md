@@ -65,6 +65,17 @@ Both commands also warn of each entry that's dated more than 7 days after the cl
 
     milk: warning: dose d1 is dated in the future, at 2072-01-04T07:00:00Z
 
+### Limits
+Milk that's timed at the very moment of a collection goes with that collection alone. So milk that's
+poured just after a truck needs a later time, or the wrong truck is named.
+
+Nothing catches:
+- A file that's cut short, if what's left can be read, as when `1d12h` becomes `1d`. An entry that's
+  added to the end of an unfinished comment is lost too.
+- A slip that spells another real cow, or the id of another entry, as in `correct dose d2` for `d1`,
+  or `cancel c1` for `d1`.
+- A wrong date that isn't far ahead, which is any that's in the past or within the next 7 days.
+
 ## The library
 It's in src/milk, and uses no files and no clock. Add it with `stet add PATH/src/milk dairy/milk`.
 
@@ -135,10 +146,11 @@ Only tested:
 - That no hold is listed twice for a cow, nor the same milk twice under a collection or in the tank,
   and the order of milk that entered the tank at the same moment.
 - Which spellings are the same name.
-- The rest of reading the files, and all that the command prints. Whole files are drawn at random,
-  for herds of up to 300, and every line of the answers is compared with an hour-by-hour model. Ten
-  years of a 1,000-cow herd takes a few seconds, and under 1 GB. If a missing period holds all of
-  that milk, the whole farm's trace has 7 million lines, and needs about 4.5 GB.
+- The rest of reading the files, and all that the command prints, including its warnings and that
+  they change no answer. Whole files are drawn at random, for herds of up to 300, and every line of
+  the answers is compared with an hour-by-hour model. Ten years of a 1,000-cow herd takes a few
+  seconds, and under 1 GB. If a missing period holds all of that milk, the whole farm's trace has 7
+  million lines, and needs about 4.5 GB.
 
 Checked at run time: that a time is in the years 0 to 9999, and a period from 0 to 10,000 years. The
 command refuses one that isn't. In your own program, passing one panics before the library is called,

@@ -49,7 +49,8 @@ A PERIOD is hours or days, as in `96h`, `4d`, `1d12h` or `4.5d`, or else `0`. A 
 decimal point, so `1.200h` isn't 1,200 hours. A TIME needs its offset from UTC, as in
 `2027-01-06T05:30:00+01:00`, and is printed in UTC. Names and ids have letters, digits and `- _ . /`,
 in either case. Entries needn't be in order of time, so you only ever add to the journal, and it
-keeps the history of each correction. To change an entry's kind, cancel it and enter it again.
+keeps the history of each correction. To change an entry's kind, cancel it and enter it again. A
+correction to another kind is a bad line, so it has to be mended where it stands.
 
 ### Catching slips
 The `herd` lines, however many there are, together list the herd. Keep cows that were sold on it. A
@@ -107,7 +108,7 @@ A `Farm` also has `correct`, `cancel`, `trace`, `herd_status`, `cows` and `never
 save its `periods` and `entries`, and give them to a new one in any order.
 
 `unlisted(herd)` gives the cows that an entry names but who aren't in that set, each with the id of
-her earliest entry. A `Farm` answers whatever it returns, so check that it's empty first.
+her earliest entry. A `Farm` doesn't keep the herd or refuse to answer, so make this check first.
 `future_entries(now)` gives the ids of the entries that are dated more than 7 days after that time.
 
 ## What's proved, and what's tested

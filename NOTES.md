@@ -17,34 +17,49 @@ None.
 8. A correction never changes an entry's kind, and a refused one changes nothing.
 9. With a herd list, I get no answer while an entry names a cow outside it.
 10. Neither a herd list nor a warning ever changes an answer that's given.
+11. A dry-cow dose holds her milk until a later birth or waiver of hers is entered and both periods
+    have passed, and every collection that carried that milk is named.
+12. A vet's period never shortens a hold, and a waiver affects only her earlier dry-cow doses.
 
 ## Other rules
 - A hold covers the very moment of the dose or the birth, and nothing earlier. Milk taken at the
-  very moment that it ends is clear. A period of 0 holds nothing.
+  very moment that it ends is clear. A period of 0 holds nothing, but a dry-cow dose still waits for
+  her calving.
+- A dry-cow dose holds without a break until the later of its first period after the dose, and its
+  second after her calving. With no calving, it has no end.
+- Her calving is her earliest birth or waiver that's later than that dose, and of a tie, the first
+  id. One at the very moment of the dose doesn't count. One that's dated after `--at` does.
+- A birth keeps its own hold, and a trace of the birth follows just that. A waiver holds nothing,
+  and can't be traced.
+- A dose with a vet's period holds until that long after it was given, or until it would have ended
+  anyway, whichever is later. It gives no end to a hold that has none.
+- Wherever a dose is named, the answer says what set its end. Of a tie, that's the medicine's first
+  period, then her calving, then the vet's period.
 - A changed period applies to earlier doses too. If a product's period really changes, give it a new
   name.
 - A birth with no period holds the cow, as a medicine with no known period does.
 - A day is 24 hours, even when the clocks change.
 - If a later dose or birth is already entered and leaves no gap, it's part of the wait.
 - Of holds that end together, the reason given is the one that began first, and then the first id.
+  All holds with no end count as ending together.
 - A milking has one time, which is when its milk entered the tank. A milking during a hold is
   accepted, since it happened, and shows up in the trace.
 - A collection empties the tank completely. Two at the same moment share it, so both are named.
 - Milk that enters the tank at the very moment of a collection goes with that collection alone,
   whichever was entered first.
-- A trace counts milk under an unknown period as withheld, and says so. It covers every collection
-  that's entered, whatever the clock says.
+- A trace counts milk under a hold with no end as withheld, and says why it has none. It covers
+  every collection that's entered, whatever the clock says.
 - A trace of one dose names a collection even if another hold had already affected it.
 - In names, I, i and the Turkish İ and ı are one letter, which is printed as i. So "IŞIK" and "Işık"
   are the same cow, but so are "Sıla" and "Sila". Other accents count.
 - All kinds of entry share one set of ids. A canceled id can be used again.
 - Lines end in LF or CR LF. A lone CR is refused, and so is any other kind of line break inside a
   line, since it could hide an entry. A file needn't end in a line break.
-- The periods file may give each period only once.
+- The periods file may have only one line for each medicine, and one for births.
 - The library calls a cow with no holds clear, but the command refuses to answer for one that no
   entry names, and leaves her out of the status, even if she's on the herd list.
-- The command warns of a cow who has a dose or a birth but is in no milking, since her name may be
-  misspelled. It does so with a herd list too.
+- The command warns of a cow who has a dose, a birth or a waiver but is in no milking, since her
+  name may be misspelled. It does so with a herd list too.
 - Warnings of future dates come after those, in order of time and then id. They're about the entries
   as they stand, and cover all of them, even with `--cow` or `--entry`.
 - Unlisted cows are reported in order of names, and of two earliest entries, the first id is given.

@@ -54,10 +54,15 @@ fn cause_text(hold: Hold) -> Text {
 }
 
 fn until_text(hold: Hold) -> Text {
-  end = hold.end() else return "until its period is known"
-
-  // A timestamp would show a later year as 9999, which is too early.
-  if Time.of(end) is some(at) { "until {time_text(at)}" } else { "until after the year 9999" }
+  match hold.ending {
+    // A timestamp would show a later year as 9999, which is too early.
+    :at(end) => if Time.of(end) is some(at) {
+      "until {time_text(at)}"
+    } else {
+      "until after the year 9999"
+    }
+    :period_unknown => "until its period is known"
+  }
 }
 
 fn time_text(at: Time) -> Text { "{time.Timestamp.of(at)}" }

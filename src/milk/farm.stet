@@ -6,7 +6,7 @@
 part slips, tracing
 
 import ./entries { Entry, Event, Kind }
-import ./holds { Cause, Hold, Period, Time, is_within }
+import ./holds { Cause, Hold, Period, Time, ending_after, is_within }
 import ./names { Name }
 import ./status {
   Status, is_before, is_held, is_in_order, is_in_wait, is_over, prevails, status_of,
@@ -128,11 +128,11 @@ pub spec fn Farm.is_withheld(self, cow: Name, at: Moment) -> Bool {
 }
 
 // Whether the hold is just what a dose or a birth of this farm says: its id, cow, medicine and
-// time, with the period that was supplied for it.
+// time, with the ending that its period gives.
 pub spec fn Farm.has_hold(self, hold: Hold) -> Bool {
   @entries.get(hold.entry) is some(entry)
     and hold.start == entry.at
-    and hold.period == @periods.get(hold.cause)
+    and hold.ending == ending_after(entry.at, @periods.get(hold.cause))
     and match entry.event {
       :dose(cow, medicine) => hold.cow == cow and hold.cause == :dose(medicine)
       :birth(cow) => hold.cow == cow and hold.cause is :birth
@@ -306,5 +306,11 @@ fn Farm.hold_of(self, id: Name, entry: Entry) -> Hold? {
     :milking(_) | :collection => return none
   }
 
-  Hold { entry: id, cow, cause, start: entry.at, period: @periods.get(cause) }
+  Hold {
+    entry: id,
+    cow,
+    cause,
+    start: entry.at,
+    ending: ending_after(entry.at, @periods.get(cause)),
+  }
 }

@@ -10,12 +10,17 @@ pub type Period = Duration where 0 <= it.micros() <= 315_569_520_000_000_000
 
 pub type Cause = birth | dose(medicine: Name)
 
+// When a hold ends, or else why it has no end.
+pub type Ending =
+  | at(end: Moment)  // The first moment after the hold.
+  | period_unknown   // The farmer hasn't supplied one.
+
 pub data Hold {
   entry: Name,  // The id of the dose or the birth.
   cow: Name,
   cause: Cause,
   start: Time,
-  period: Period?,  // This is none if the farmer hasn't supplied one.
+  ending: Ending,
 }
 
 // The rule for one dose or birth, in exact arithmetic: milk is withheld from that very moment until
@@ -25,18 +30,23 @@ pub spec fn is_within(start: Moment, period: Period?, at: Moment) -> Bool {
   elapsed >= 0 and if period is some(known) { elapsed < known.micros() } else { true }
 }
 
-// Returns the first moment after the hold, or none if its period isn't known.
+// Returns the first moment after the hold, or none if it has no end.
 pub fn Hold.end(self) -> Moment? {
-  claim (result is none) == (@period is none)
-  claim if result is some(end) and @period is some(period) {
-    end.micros() == @start.micros() + period.micros()
-  }
-
-  @period.map(period => @start + period)
+  if @ending is :at(end) { end } else { none }
 }
 
 pub fn Hold.covers(self, at: Moment) -> Bool {
-  claim result == is_within(@start, @period, at)
+  claim result == (@start <= at and not (@ending is :at(end) and end <= at))
 
   @start <= at and if @end() is some(end) { at < end } else { true }
+}
+
+// Returns the ending of a hold that lasts for this period.
+pub fn ending_after(start: Time, period: Period?) -> Ending {
+  claim (result is :period_unknown) == (period is none)
+  claim if result is :at(end) and period is some(known) {
+    end.micros() == start.micros() + known.micros()
+  }
+
+  if period is some(known) { :at(start + known) } else { :period_unknown }
 }

@@ -28,6 +28,7 @@ pub type Refusal = farm.Refusal
 pub type Status = status.Status
 pub type Withholding = status.Withholding
 pub type Hold = holds.Hold
+pub type Ending = holds.Ending
 pub type Trace = tank.Trace
 pub type Load = tank.Load
 pub type Collection = tank.Collection

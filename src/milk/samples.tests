@@ -1,6 +1,6 @@
 // Short ways for tests to write times, holds and entries.
 import ./entries { Entry }
-import ./holds { Hold, Period, Time }
+import ./holds { Hold, Period, Time, ending_after }
 import ./names { Name }
 
 // Returns the time that's this many hours after the start of 2027.
@@ -15,7 +15,7 @@ pub fn hold(entry: Str, start: Int, period: Int?) -> Hold {
     cow: Name("daisy"),
     cause: :dose(Name("penicillin")),
     start: hour(start),
-    period: period.map(hours),
+    ending: ending_after(hour(start), period.map(hours)),
   }
 }
 

@@ -7,13 +7,13 @@ pub type Status =
   | held(Withholding)
 
 pub data Withholding {
-  // The cow is clear when this hold ends. If it has no end, she's held until its period is known.
+  // The cow is clear when this hold ends. If it has no end, its `ending` says why.
   deciding: Hold,
   // Every hold that applies between now and then, in order of their starts.
   holds: List<Hold>,
 }
 
-// Returns the first moment at which the cow is clear, or none if that depends on an unknown period.
+// Returns the first moment at which the cow is clear, or none if her wait has no end.
 pub fn Withholding.until(self) -> Moment? { @deciding.end() }
 
 pub spec fn is_held(holds: [Hold], at: Moment) -> Bool {
@@ -33,7 +33,7 @@ pub spec fn is_in_wait(hold: Hold, at: Moment, end: Moment?) -> Bool {
 }
 
 // Whether the reason is rightly given in place of the other hold. It ends later, as one with no
-// known period does, or else they end together and it began first, and then has the first id.
+// end does, or else they end together and it began first, and then has the first id.
 pub spec fn prevails(reason: Hold, other: Hold) -> Bool {
   if reason.end() == other.end() {
     is_no_later(reason, other)

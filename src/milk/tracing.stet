@@ -57,20 +57,17 @@ spec fn Farm.is_traced(self, hold: Hold, source: Name?) -> Bool {
   }
 }
 
-// Whether the hold adds nothing to an earlier one, since both wait for the same unknown period.
+// Whether the hold adds nothing to an earlier one, since they have one cause and no end.
 spec fn repeats(hold: Hold, earlier: Hold) -> Bool {
-  share_unknown_period(hold, earlier) and (earlier.start, earlier.entry) < (hold.start, hold.entry)
+  are_endless_alike(hold, earlier) and (earlier.start, earlier.entry) < (hold.start, hold.entry)
 }
 
-spec fn share_unknown_period(hold: Hold, other: Hold) -> Bool {
-  hold.period is none
-    and other.period is none
-    and hold.cow == other.cow
-    and hold.cause == other.cause
+spec fn are_endless_alike(hold: Hold, other: Hold) -> Bool {
+  hold.end() is none and other.end() is none and hold.cow == other.cow and hold.cause == other.cause
 }
 
 // Finds all the milk that should have been withheld, and the collections that carried it. Of a
-// cow's holds that wait for the same unknown period, it lists only the first.
+// cow's holds that have the same cause and no end, it lists only the first.
 pub fn Farm.trace(self) -> Trace {
   claim every id: Name {
     result.names(id) == any _, source in @entries { @affects(source, id) }
@@ -87,10 +84,10 @@ pub fn Farm.trace(self) -> Trace {
     }
   }
 
-  // Holds that never end don't pile up: a cow is listed under just one for each unknown period.
+  // Holds that never end don't pile up: a cow is listed under just one for each cause.
   claim every one: Breach {
     every other: Breach {
-      if result.lists(one) and result.lists(other) and share_unknown_period(one.hold, other.hold) {
+      if result.lists(one) and result.lists(other) and are_endless_alike(one.hold, other.hold) {
         one.hold == other.hold
       }
     }
@@ -124,7 +121,7 @@ pub fn Farm.trace(self) -> Trace {
   trace
 }
 
-// Of a cow's holds that wait for the same unknown period, keeps just the first. It covers all that
+// Of a cow's holds that have the same cause and no end, keeps just the first. It covers all that
 // the others do, and each of them would list all of her later milk again.
 fn without_repeats(holds: [Hold]) -> List<Hold> {
   claim every hold: Hold {
@@ -138,20 +135,20 @@ fn without_repeats(holds: [Hold]) -> List<Hold> {
   var firsts = Map<(Name, Cause), (Time, Name)>()
   for done, hold in holds {
     invariant every other in holds[..done] {
-      if other.period is none {
+      if other.end() is none {
         firsts.get((other.cow, other.cause)) is some(first) and first <= (other.start, other.entry)
       }
     }
 
     invariant every key, first in firsts {
       any other in holds {
-        other.period is none
+        other.end() is none
           and (other.cow, other.cause) == key
           and (other.start, other.entry) == first
       }
     }
 
-    if hold.period is none {
+    if hold.end() is none {
       place = (hold.start, hold.entry)
       key = (hold.cow, hold.cause)
       if firsts.get(key) is some(first) and first <= place { continue }
@@ -160,8 +157,7 @@ fn without_repeats(holds: [Hold]) -> List<Hold> {
   }
 
   holds.filter(
-    hold => hold.period is not none
-      or firsts.get((hold.cow, hold.cause)) == (hold.start, hold.entry)
+    hold => hold.end() is not none or firsts.get((hold.cow, hold.cause)) == (hold.start, hold.entry)
   )
 }
 

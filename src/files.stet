@@ -4,7 +4,7 @@
 
 import time
 import unicode
-import ./milk/milk { Cause, Entry, Event, Farm, Name, Period, Refusal, Time }
+import ./milk/milk { Entry, Event, Farm, Name, Period, PeriodKey, Refusal, Time }
 
 pub data BadLine { number: Int, message: Text }
 
@@ -37,6 +37,12 @@ pub fn read_periods(text: Str, edit farm: Farm) -> Set<Name>? fails BadLine {
   each_line(text, words => match words {
     ["birth", period] => add_period(edit farm, :birth, period)
     ["medicine", medicine, period] => add_period(edit farm, :dose(parse_name(medicine)), period)
+    ["medicine", medicine, first, "calving", second] => {
+      add_period(edit farm, :dose(parse_name(medicine)), first)
+      add_period(edit farm, :calving(parse_name(medicine)), second)
+    }
+    ["medicine", _, _, "calving", ..] =>
+      fail Problem.expected("'medicine NAME PERIOD calving PERIOD'")
     ["herd", _, ..] => add_cows(edit herd, words[1..])
     else => fail Problem.expected("'birth PERIOD' or 'medicine NAME PERIOD' or 'herd COW...'")
   })
@@ -44,10 +50,10 @@ pub fn read_periods(text: Str, edit farm: Farm) -> Set<Name>? fails BadLine {
   if herd.is_empty() { none } else { herd }
 }
 
-fn add_period(edit farm: Farm, cause: Cause, period: Str) {
+fn add_period(edit farm: Farm, key: PeriodKey, period: Str) {
   // If the later line simply won, a forgotten duplicate could shorten a hold.
-  if farm.periods.has(cause) { fail Problem.repeated_period }
-  farm.set_period(cause, parse_period(period))
+  if farm.periods.has(key) { fail Problem.repeated_period }
+  farm.set_period(key, parse_period(period))
 }
 
 fn add_cows(edit herd: Set<Name>, words: [Str]) {

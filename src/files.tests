@@ -1,7 +1,7 @@
 import ./drawn { LineCount, draw }
 import ./milk/samples { birth, collection, dose, hours, milking }
 
-fn periods(text: Str) -> Map<Cause, Period> {
+fn periods(text: Str) -> Map<PeriodKey, Period> {
   var farm = Farm()
   _ = read_periods(text, edit farm)
   farm.periods
@@ -48,6 +48,42 @@ test "a medicine can't have two periods" {
     number: 2,
     message: "an earlier line already gives this period",
   }
+}
+
+test "a dry-cow medicine has a second period, and either may be 0" {
+  read = periods("medicine Cepravin 58d calving 96h\nmedicine calving 0 calving 0")
+  expect read == Map.of_pairs([
+    (PeriodKey.dose(Name("cepravin")), hours(58 * 24)),
+    (PeriodKey.calving(Name("cepravin")), hours(96)),
+    (PeriodKey.dose(Name("calving")), hours(0)),
+    (PeriodKey.calving(Name("calving")), hours(0)),
+  ])
+}
+
+test "a dry-cow medicine still has one line at most" {
+  first = each("medicine a 9d", "medicine a 9d calving 1d")
+  second = each("medicine A 9d", "medicine A 9d calving 1d")
+  expect periods("{first}\n{second}") fails BadLine {
+    number: 2,
+    message: "an earlier line already gives this period",
+  }
+}
+
+test "any other form of a dry-cow medicine's line is refused" {
+  line = each(
+    "medicine a 58d calving",
+    "medicine a calving 96h",
+    "medicine a calving 96h 58d",
+    "medicine a 58d 96h",
+    "medicine a 58d birth 96h",
+    "medicine a 58d Calving 96h",
+    "medicine a 58d calving 96",
+    "medicine a 58d calving 6m",
+    "medicine a 58 calving 96h",
+    "medicine a 58d calving 96h calving 1d",
+    "birth 2d calving 96h",
+  )
+  expect periods("\n{line}") fails BadLine { number: 2, .. }
 }
 
 test "the herd is all of its lines together" {

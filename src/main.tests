@@ -305,6 +305,110 @@ test "a course can be entered 7 days ahead, and no more, without a warning" with
   })
 }
 
+const labels = "birth 2d\nmedicine penicillin 96h\nmedicine cepravin 58d calving 96h\n"
+
+// Runs the command on these files, on a day that's after all of their entries.
+fn check_case(periods_text: Str, entries: Str, command: Str, expected: CommandResult) {
+  with_files(() => {
+    move_clock((time.parse("2027-01-06T00:00:00Z") else panic("that's a time")) - Clock.now())
+    write_file("periods", periods_text)
+    write_file("journal", entries)
+    expect run_command(command) == expected
+  })
+}
+
+test "a late dry-cow dose names the truck that came after the birth's own hold" with scenarios {
+  entries = """
+    milking m0 2026-10-01T06:00:00Z daisy bella
+    collection c0 2026-10-01T09:00:00Z
+    milking m1 2026-12-01T06:00:00Z daisy bella
+    collection c1 2026-12-01T09:00:00Z
+    milking m2 2026-12-05T06:00:00Z bella
+    collection c2 2026-12-05T09:00:00Z
+    birth b1 2026-12-10T03:00:00Z daisy
+    milking m3 2026-12-13T17:00:00Z daisy bella
+    collection c3 2026-12-14T02:00:00Z
+    milking m4 2026-12-14T03:00:00Z daisy bella
+    collection c4 2026-12-14T09:00:00Z
+    dose d1 2026-10-01T07:00:00Z daisy cepravin
+    """
+  expected = """
+    2 collections affected
+    collection c1 at 2026-12-01T09:00:00Z
+      daisy in milking m1 at 2026-12-01T06:00:00Z, held by dose d1 (cepravin, after birth b1) until 2026-12-14T03:00:00Z
+    collection c3 at 2026-12-14T02:00:00Z
+      daisy in milking m3 at 2026-12-13T17:00:00Z, held by dose d1 (cepravin, after birth b1) until 2026-12-14T03:00:00Z
+    """
+  check_case(labels, entries, "trace periods journal", prints(expected))
+}
+
+test "status says which period ends a dry-cow dose, or that her calving is awaited" with scenarios {
+  entries = """
+    milking m0 2026-09-01T06:00:00Z bella clover daisy fern
+    dose d1 2026-10-01T07:00:00Z daisy cepravin
+    birth b1 2026-12-10T03:00:00Z daisy
+    dose d2 2026-10-01T07:00:00Z bella cepravin
+    birth b2 2026-11-15T03:00:00Z bella
+    birth b3 2026-09-02T07:00:00Z clover
+    dose d3 2026-09-02T07:00:00Z clover cepravin
+    dose d4 2026-10-01T07:00:00Z fern cepravin
+    birth b4 2026-11-24T07:00:00Z fern
+    """
+  expected = """
+    bella: HELD until 2026-11-28T07:00:00Z, by dose d2 (cepravin)
+      dose d2 (cepravin) from 2026-10-01T07:00:00Z until 2026-11-28T07:00:00Z
+    clover: HELD until her calving is entered, by dose d3 (cepravin)
+      dose d3 (cepravin) from 2026-09-02T07:00:00Z until her calving is entered
+    daisy: HELD until 2026-12-14T03:00:00Z, by dose d1 (cepravin, after birth b1)
+      dose d1 (cepravin, after birth b1) from 2026-10-01T07:00:00Z until 2026-12-14T03:00:00Z
+      birth b1 from 2026-12-10T03:00:00Z until 2026-12-12T03:00:00Z
+    fern: HELD until 2026-11-28T07:00:00Z, by dose d4 (cepravin)
+      dose d4 (cepravin) from 2026-10-01T07:00:00Z until 2026-11-28T07:00:00Z
+    """
+  check_case(labels, entries, "status periods journal --at 2026-11-27T06:00:00Z", prints(expected))
+}
+
+test "each year's dose has its own calving, and of those that await one the first is listed"
+    with scenarios {
+  entries = """
+    dose d1 2025-10-01T07:00:00Z daisy cepravin
+    birth b1 2025-12-01T03:00:00Z daisy
+    milking m1 2025-12-02T06:00:00Z daisy
+    collection c1 2025-12-06T09:00:00Z
+    milking m2 2026-06-01T06:00:00Z daisy
+    collection c2 2026-06-01T09:00:00Z
+    dose d3 2026-10-01T07:05:00Z daisy cepravin
+    dose d2 2026-10-01T07:00:00Z daisy cepravin
+    milking m3 2027-01-02T06:00:00Z daisy
+    """
+  expected = """
+    1 collection affected
+    collection c1 at 2025-12-06T09:00:00Z
+      daisy in milking m1 at 2025-12-02T06:00:00Z, held by birth b1 until 2025-12-03T03:00:00Z
+      daisy in milking m1 at 2025-12-02T06:00:00Z, held by dose d1 (cepravin, after birth b1) until 2025-12-05T03:00:00Z
+    STILL IN THE TANK
+      daisy in milking m3 at 2027-01-02T06:00:00Z, held by dose d2 (cepravin) until her calving is entered
+    """
+  check_case(labels, entries, "trace periods journal", prints(expected))
+}
+
+test "a birth's trace follows just its own hold" with scenarios {
+  entries = """
+    dose d1 2026-10-01T07:00:00Z daisy cepravin
+    birth b1 2026-12-10T03:00:00Z daisy
+    milking m1 2026-12-11T06:00:00Z daisy
+    collection c1 2026-12-11T09:00:00Z
+    milking m2 2026-12-13T06:00:00Z daisy
+    collection c2 2026-12-13T09:00:00Z
+    """
+  expected = """
+    1 collection affected
+    collection c1 at 2026-12-11T09:00:00Z
+      daisy in milking m1 at 2026-12-11T06:00:00Z, held by birth b1 until 2026-12-12T03:00:00Z
+    """
+  check_case(labels, entries, "trace periods journal --entry b1", prints(expected))
+}
+
 // Runs every kind of question on the drawn files, and compares all that's printed with the model.
 fn check_answers(farm: Drawn, seed: u64) {
   var rng = random.new(seed)

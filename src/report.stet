@@ -49,19 +49,27 @@ fn hold_text(hold: Hold) -> Text {
 fn cause_text(hold: Hold) -> Text {
   match hold.cause {
     :birth => "birth {hold.entry}"
-    :dose(medicine) => "dose {hold.entry} ({medicine})"
+    :dose(medicine) => "dose {hold.entry} ({medicine}{set_by_text(hold)})"
+  }
+}
+
+fn set_by_text(hold: Hold) -> Text {
+  match hold.ending {
+    :at(_, :period) | :period_unknown | :calving_awaited => ""
+    :at(_, :birth(id)) => ", after birth {id}"
   }
 }
 
 fn until_text(hold: Hold) -> Text {
   match hold.ending {
     // A timestamp would show a later year as 9999, which is too early.
-    :at(end) => if Time.of(end) is some(at) {
+    :at(end, _) => if Time.of(end) is some(at) {
       "until {time_text(at)}"
     } else {
       "until after the year 9999"
     }
     :period_unknown => "until its period is known"
+    :calving_awaited => "until her calving is entered"
   }
 }
 

@@ -3,10 +3,10 @@
 // A Farm keeps only what it's been told, and works out every answer afresh. So a late entry, a
 // correction or a new period counts everywhere at once, and no answer can be stale.
 
-part slips, tracing
+part endings, slips, tracing
 
 import ./entries { Entry, Event, Kind }
-import ./holds { Cause, Hold, Period, Time, ending_after, is_within }
+import ./holds { Cause, Ending, Hold, Period, PeriodKey, SetBy, Time, ending_after, is_within }
 import ./names { Name }
 import ./status {
   Status, is_before, is_held, is_in_order, is_in_wait, is_over, prevails, status_of,
@@ -14,7 +14,7 @@ import ./status {
 import ./tank { Breach, Collection, Trace, carries, follow }
 
 pub type Farm {
-  pub readonly periods: Map<Cause, Period>,
+  pub readonly periods: Map<PeriodKey, Period>,
   pub readonly entries: Map<Name, Entry>,  // By an id that the caller chooses.
 }
   // Canceling is the only way to lose a dose, a birth, a milking or a collection.
@@ -56,17 +56,18 @@ Refusal is Shown {
 
 pub fn Farm.new() -> Farm { Farm { periods: Map(), entries: Map() } }
 
-// Supplies or corrects the period for a medicine or for giving birth. It applies to earlier entries
-// too. Pass none if the period turns out not to be known.
-pub fn Farm.set_period(edit self, cause: Cause, period: Period?) {
-  claim @periods.get(cause) == period
-  claim every other: Cause {
-    other == cause or @periods.get(other) == (old @periods).get(other)
+// Supplies or corrects a period for a medicine or for giving birth. It applies to earlier entries
+// too. Pass none if a `dose` or `birth` period turns out not to be known, which holds the cow. But
+// none for a `calving` period says that the medicine has none, so its doses wait for no calving.
+pub fn Farm.set_period(edit self, key: PeriodKey, period: Period?) {
+  claim @periods.get(key) == period
+  claim every other: PeriodKey {
+    other == key or @periods.get(other) == (old @periods).get(other)
   }
 
   claim identical(@entries, old @entries)
 
-  if period is some(known) { @periods[cause] = known } else { @periods.swap_remove(cause) }
+  if period is some(known) { @periods[key] = known } else { @periods.swap_remove(key) }
 }
 
 spec fn changes_only(id: Name, before: Farm, after: Farm) -> Bool {
@@ -116,8 +117,10 @@ pub fn Farm.cancel(edit self, id: Name) fails Refusal {
 // Whether this entry keeps the cow's milk out of the tank at that moment.
 pub spec fn Farm.withholds(self, entry: Entry, cow: Name, at: Moment) -> Bool {
   match entry.event {
-    :dose(dosed, medicine) =>
-      dosed == cow and is_within(entry.at, @periods.get(:dose(medicine)), at)
+    :dose(dosed, medicine) => dosed == cow
+      and (is_within(entry.at, @periods.get(:dose(medicine)), at)
+        or (@periods.get(:calving(medicine)) is some(second)
+          and @awaits_calving(cow, entry.at, second, at)))
     :birth(mother) => mother == cow and is_within(entry.at, @periods.get(:birth), at)
     :milking(_) | :collection => false
   }
@@ -128,16 +131,17 @@ pub spec fn Farm.is_withheld(self, cow: Name, at: Moment) -> Bool {
 }
 
 // Whether the hold is just what a dose or a birth of this farm says: its id, cow, medicine and
-// time, with the ending that its period gives.
+// time, with the right ending.
 pub spec fn Farm.has_hold(self, hold: Hold) -> Bool {
-  @entries.get(hold.entry) is some(entry)
-    and hold.start == entry.at
-    and hold.ending == ending_after(entry.at, @periods.get(hold.cause))
-    and match entry.event {
-      :dose(cow, medicine) => hold.cow == cow and hold.cause == :dose(medicine)
-      :birth(cow) => hold.cow == cow and hold.cause is :birth
-      :milking(_) | :collection => false
-    }
+  @entries.get(hold.entry) is some(entry) and hold.start == entry.at and match entry.event {
+    :dose(cow, medicine) => hold.cow == cow
+      and hold.cause == :dose(medicine)
+      and hold.ending == @right_ending(cow, medicine, entry.at)
+    :birth(cow) => hold.cow == cow
+      and hold.cause is :birth
+      and hold.ending == ending_after(entry.at, @periods.get(:birth))
+    :milking(_) | :collection => false
+  }
 }
 
 // Whether the status is right: she's held just when some entry withholds her milk, and then until
@@ -235,7 +239,9 @@ proof fn holds_match_entries(farm: Farm, cow: Name, hers: [Hold]) {
   prove every id, entry in farm.entries {
     every at: Moment {
       if farm.withholds(entry, cow, at) {
-        farm.hold_of(id, entry) is some(hold) and hers.has(hold) and hold.covers(at)
+        farm.hold_of(id, entry, farm.calvings()) is some(hold)
+          and hers.has(hold)
+          and hold.covers(at)
       }
     }
   }
@@ -296,21 +302,17 @@ pub fn Farm.never_milked(self) -> List<Name> {
 fn Farm.holds(self) -> List<Hold> {
   claim every hold: Hold { result.has(hold) == @has_hold(hold) }
 
-  @entries.filter_map((id, entry) => @hold_of(id, entry))
+  calvings = @calvings()
+  @entries.filter_map((id, entry) => @hold_of(id, entry, calvings))
 }
 
-fn Farm.hold_of(self, id: Name, entry: Entry) -> Hold? {
-  (cow, cause) = match entry.event {
-    :dose(cow, medicine) => (cow, Cause.dose(medicine))
-    :birth(cow) => (cow, Cause.birth)
+fn Farm.hold_of(self, id: Name, entry: Entry, calvings: Calvings) -> Hold? {
+  (cow, cause, ending) = match entry.event {
+    :dose(cow, medicine) =>
+      (cow, Cause.dose(medicine), @dose_ending(cow, medicine, entry.at, calvings))
+    :birth(cow) => (cow, Cause.birth, ending_after(entry.at, @periods.get(:birth)))
     :milking(_) | :collection => return none
   }
 
-  Hold {
-    entry: id,
-    cow,
-    cause,
-    start: entry.at,
-    ending: ending_after(entry.at, @periods.get(cause)),
-  }
+  Hold { entry: id, cow, cause, start: entry.at, ending }
 }

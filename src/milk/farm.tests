@@ -161,6 +161,67 @@ test "a corrected collection or milking moves the blame" {
   expect named(farm.trace()) == "forgotten"
 }
 
+// Returns a farm where the medicine "tube" holds for 100 hours, or until 10 after her calving.
+fn dry_farm(entries: [(Str, Entry)]) -> Farm {
+  var farm = farm_with(entries)
+  farm.set_period(:dose(Name("tube")), hours(100))
+  farm.set_period(:calving(Name("tube")), hours(10))
+  farm
+}
+
+// Returns the ending of d1, a dose that Daisy was given at hour 0.
+fn Farm.ending(self) -> Ending {
+  :held(held) = @status(Name("daisy"), hour(0)) else panic("she's held")
+  (held.holds.first_where(hold => hold.entry == Name("d1")) else panic("d1 holds her")).ending
+}
+
+test "a dry-cow dose ends at the later of its two ends, and a tie goes to the first period" {
+  (calved, ending) = each(
+    (1, Ending.at(hour(100), :period)),
+    (90, Ending.at(hour(100), :period)),
+    (91, Ending.at(hour(101), :birth(Name("b1")))),
+    (500, Ending.at(hour(510), :birth(Name("b1")))),
+  )
+  expect dry_farm([("d1", dose(0, "daisy", "tube")), ("b1", birth(calved, "daisy"))]).ending()
+    == ending
+}
+
+test "her calving is her first birth after the dose, and moves when that's corrected" {
+  var farm = dry_farm([
+    ("d1", dose(0, "daisy", "tube")),
+    ("before", birth(-1, "daisy")),
+    ("during", birth(0, "daisy")),
+    ("other", birth(150, "bella")),
+  ])
+  expect farm.ending() == :calving_awaited
+
+  for (id, at) in [("a", 300), ("c", 200), ("b", 200)] { farm.record(Name(id), birth(at, "daisy")) }
+  expect farm.ending() == :at(hour(210), :birth(Name("b")))
+  farm.correct(Name("b"), birth(400, "daisy"))
+  expect farm.ending() == :at(hour(210), :birth(Name("c")))
+  farm.cancel(Name("c"))
+  expect farm.ending() == :at(hour(310), :birth(Name("a")))
+}
+
+test "a second period doesn't make up for an unknown first one" {
+  var farm = dry_farm([("d1", dose(0, "daisy", "tube"))])
+  if each(true, false) { farm.record(Name("b1"), birth(5, "daisy")) }
+  farm.set_period(:dose(Name("tube")), none)
+  expect farm.ending() == :period_unknown
+}
+
+test "with periods of 0, a dry-cow dose holds until the very moment of her calving" {
+  var farm = farm_with([("d1", dose(0, "daisy", "tube"))])
+  for key in [PeriodKey.birth, :dose(Name("tube")), :calving(Name("tube"))] {
+    farm.set_period(key, hours(0))
+  }
+
+  expect farm.summary("daisy", 100_000) == "held by d1"
+  farm.record(Name("b1"), birth(50, "daisy"))
+  expect farm.summary("daisy", 49) == "held by d1 until 50"
+  expect farm.summary("daisy", 50) == "clear"
+}
+
 fn Farm.outside(self, herd: Str) -> List<Text> {
   @unlisted(Set.of(herd.words().map(cow => Name(cow)))).map(each => "{each.cow} {each.entry}")
 }

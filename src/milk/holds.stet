@@ -10,10 +10,22 @@ pub type Period = Duration where 0 <= it.micros() <= 315_569_520_000_000_000
 
 pub type Cause = birth | dose(medicine: Name)
 
+// What a period is counted from. A medicine that has a `calving` period is a dry-cow medicine.
+pub type PeriodKey =
+  | birth
+  | dose(medicine: Name)
+  | calving(medicine: Name)  // The cow's first calving after a dose of it.
+
 // When a hold ends, or else why it has no end.
 pub type Ending =
-  | at(end: Moment)  // The first moment after the hold.
-  | period_unknown   // The farmer hasn't supplied one.
+  | at(end: Moment, set_by: SetBy)  // The first moment after the hold.
+  | period_unknown                  // The farmer hasn't supplied one.
+  | calving_awaited                 // It's a dry-cow dose, and no later calving is entered.
+
+// What set a hold's end. Of a tie, it's the first of these.
+pub type SetBy =
+  | period           // The medicine's first or only period, or a birth's own.
+  | birth(id: Name)  // A dry-cow medicine's second period, after this birth.
 
 pub data Hold {
   entry: Name,  // The id of the dose or the birth.
@@ -23,7 +35,7 @@ pub data Hold {
   ending: Ending,
 }
 
-// The rule for one dose or birth, in exact arithmetic: milk is withheld from that very moment until
+// The rule for one period, in exact arithmetic: milk is withheld from that very moment until
 // the whole period has passed, and for good if the period isn't known.
 pub spec fn is_within(start: Moment, period: Period?, at: Moment) -> Bool {
   elapsed = at.micros() - start.micros()
@@ -32,21 +44,27 @@ pub spec fn is_within(start: Moment, period: Period?, at: Moment) -> Bool {
 
 // Returns the first moment after the hold, or none if it has no end.
 pub fn Hold.end(self) -> Moment? {
-  if @ending is :at(end) { end } else { none }
+  if @ending is :at(end, _) { end } else { none }
 }
 
 pub fn Hold.covers(self, at: Moment) -> Bool {
-  claim result == (@start <= at and not (@ending is :at(end) and end <= at))
+  claim result == (@start <= at and not (@ending is :at(end, _) and end <= at))
 
   @start <= at and if @end() is some(end) { at < end } else { true }
 }
 
 // Returns the ending of a hold that lasts for this period.
 pub fn ending_after(start: Time, period: Period?) -> Ending {
-  claim (result is :period_unknown) == (period is none)
-  claim if result is :at(end) and period is some(known) {
-    end.micros() == start.micros() + known.micros()
+  claim if period is some(known) {
+    result is :at(end, :period) and end.micros() == start.micros() + known.micros()
+  } else {
+    result is :period_unknown
   }
 
-  if period is some(known) { :at(start + known) } else { :period_unknown }
+  if period is some(known) { :at(start + known, :period) } else { :period_unknown }
+}
+
+// Moves the end to this time, if that's later. A tie keeps its reason, and no end stays no end.
+pub fn Ending.extend_to(edit self, later: Moment, set_by: SetBy) {
+  if self is :at(end, _) and end < later { self = :at(later, set_by) }
 }

@@ -22,6 +22,6 @@ test "a hold with no known period has a start, but no end" {
 test "the longest period from the latest time isn't cut short" {
   start = time.parse("9999-12-31T23:59:59.999999Z") else panic("that's a time")
   period = 24h * 3_652_425
-  :at(end) = ending_after(start, period) else panic("it has a period")
+  :at(end, _) = ending_after(start, period) else panic("it has a period")
   expect end - start == period
 }

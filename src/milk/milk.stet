@@ -18,7 +18,7 @@ pub type Farm = farm.Farm
 pub type Name = names.Name
 pub type Time = holds.Time
 pub type Period = holds.Period
-pub type Cause = holds.Cause
+pub type PeriodKey = holds.PeriodKey
 pub type Entry = entries.Entry
 pub type Event = entries.Event
 pub type Kind = entries.Kind
@@ -28,7 +28,9 @@ pub type Refusal = farm.Refusal
 pub type Status = status.Status
 pub type Withholding = status.Withholding
 pub type Hold = holds.Hold
+pub type Cause = holds.Cause
 pub type Ending = holds.Ending
+pub type SetBy = holds.SetBy
 pub type Trace = tank.Trace
 pub type Load = tank.Load
 pub type Collection = tank.Collection

@@ -2,7 +2,7 @@
 // into a tank and emptying it. The model shares no code with the library.
 import ./entries { Entry }
 import ./farm { Farm }
-import ./holds { Cause }
+import ./holds { PeriodKey }
 import ./names { Name }
 import ./samples { birth, collection, dose, hour, hours, milking }
 import ./tank { Breach, Trace }
@@ -60,8 +60,8 @@ fn play(steps: [Step]) -> (Farm, Model) {
       }
       :cancel(pick) => if rows.size > 0 { farm.cancel(Name(rows.remove(pick % rows.size).id)) }
       :set_period(reason, period) => {
-        cause: Cause = if reason is :calving { :birth } else { :dose(Name(reason.name)) }
-        farm.set_period(cause, period.map(count => hours(count)))
+        key: PeriodKey = if reason is :calving { :birth } else { :dose(Name(reason.name)) }
+        farm.set_period(key, period.map(count => hours(count)))
         if period is some(count) { periods[reason] = count } else { periods.swap_remove(reason) }
       }
     }
@@ -165,7 +165,7 @@ test "the herd's status has each recorded cow's own" (steps: List<Step>, now: Ho
 test "the order of entry changes no answer" (steps: List<Step>, cow: Cow, now: Hour) {
   (farm, model) = play(steps)
   var backward = Farm()
-  for cause, period in farm.periods { backward.set_period(cause, period) }
+  for key, period in farm.periods { backward.set_period(key, period) }
   for row in reverse model.rows { backward.record(Name(row.id), entry_for(row.at, row.fact)) }
   expect backward.trace() == farm.trace()
   expect backward.status(Name(cow.name), hour(now)) == farm.status(Name(cow.name), hour(now))

@@ -172,7 +172,7 @@ pub fn Farm.trace_entry(self, source: Name) -> Trace fails Refusal {
   claim if succeeds { @is_account(result, source) and result.is_in_order() }
 
   entry = @entries.get(source) else fail :no_such_entry(source)
-  hold = @hold_of(source, entry) else fail :not_dose_or_birth(source)
+  hold = @hold_of(source, entry, @calvings()) else fail :not_dose_or_birth(source)
   @trace_holds([hold])
 }
 

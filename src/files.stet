@@ -114,11 +114,13 @@ fn parse_entry(words: [Str]) -> (Name, Entry) {
     ["dose", ..] => fail Problem.expected("'dose ID TIME COW MEDICINE'")
     ["birth", _, _, cow] => :birth(parse_name(cow))
     ["birth", ..] => fail Problem.expected("'birth ID TIME COW'")
+    ["waiver", _, _, cow] => :waiver(parse_name(cow))
+    ["waiver", ..] => fail Problem.expected("'waiver ID TIME COW'")
     ["milking", _, _, _, ..] => :milking(parse_cows(words[3..]))
     ["milking", ..] => fail Problem.expected("'milking ID TIME COW...'")
     ["collection", _, _] => :collection
     ["collection", ..] => fail Problem.expected("'collection ID TIME'")
-    else => fail Problem.expected("a dose, birth, milking or collection")
+    else => fail Problem.expected("a dose, birth, waiver, milking or collection")
   }
 
   (parse_name(words[1]), Entry { at: parse_time(words[2]), event })

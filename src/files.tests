@@ -1,5 +1,5 @@
 import ./drawn { LineCount, draw }
-import ./milk/samples { birth, collection, dose, hours, milking }
+import ./milk/samples { birth, collection, dose, hours, milking, waiver }
 
 fn periods(text: Str) -> Map<PeriodKey, Period> {
   var farm = Farm()
@@ -111,12 +111,14 @@ test "each kind of entry is read, with any offset from UTC" {
     birth b1 2027-01-01T15:00:00+13:00 Zoë
     milking m1 2026-12-31T22:00:00-05:00 daisy गौरी DAISY 840/17
     collection c1 2027-01-01T04:00:00Z
+    waiver w1 2027-01-01T05:00:00Z Daisy
     """
   expect journal(text) == Map.of_pairs([
     (Name("d1"), dose(1, "daisy", "pen-g")),
     (Name("b1"), birth(2, "zoë")),
     (Name("m1"), milking(3, "daisy गौरी 840/17")),
     (Name("c1"), collection(4)),
+    (Name("w1"), waiver(5, "daisy")),
   ])
 }
 
@@ -134,10 +136,12 @@ const noon = "2027-01-01T12:00:00Z"
 
 test "a mistake is reported with its line" {
   expect journal_error("#\ndoze d1 {noon} a b")
-    == "2: expected a dose, birth, milking or collection"
-  expect journal_error("correct") == "1: expected a dose, birth, milking or collection"
+    == "2: expected a dose, birth, waiver, milking or collection"
+  expect journal_error("correct") == "1: expected a dose, birth, waiver, milking or collection"
   expect journal_error("dose d1 {noon} a b c") == "1: expected 'dose ID TIME COW MEDICINE'"
   expect journal_error("birth b1 {noon} a b") == "1: expected 'birth ID TIME COW'"
+  expect journal_error("waiver w1 {noon}") == "1: expected 'waiver ID TIME COW'"
+  expect journal_error("waiver w1 {noon} a b") == "1: expected 'waiver ID TIME COW'"
   expect journal_error("milking m1 {noon}") == "1: expected 'milking ID TIME COW...'"
   expect journal_error("collection {noon}") == "1: expected 'collection ID TIME'"
   expect journal_error("cancel a b") == "1: expected 'cancel ID'"

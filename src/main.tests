@@ -409,6 +409,81 @@ test "a birth's trace follows just its own hold" with scenarios {
   check_case(labels, entries, "trace periods journal --entry b1", prints(expected))
 }
 
+test "waivers stand in for calvings, and both can be corrected or canceled" with scenarios {
+  entries = """
+    milking m0 2026-09-01T06:00:00Z bella clover daisy fern
+    dose d1 2026-10-01T07:00:00Z daisy cepravin
+    birth b1 2026-12-10T03:00:00Z daisy
+    dose d2 2026-10-01T07:00:00Z bella cepravin
+    correct birth b1 2026-12-10T03:00:00Z bella
+    dose d3 2026-10-01T07:00:00Z clover cepravin
+    waiver w1 2026-12-18T10:00:00Z clover
+    waiver w2 2026-09-15T10:00:00Z daisy
+    dose d4 2026-10-01T07:00:00Z fern spectramast
+    waiver w3 2026-11-05T10:00:00Z fern
+    cancel w3
+    waiver w4 2026-12-20T06:00:00Z fern
+    """
+  expected = """
+    bella: clear, after dose d2 (cepravin, after birth b1) from 2026-10-01T07:00:00Z until 2026-12-14T03:00:00Z
+    clover: HELD until 2026-12-22T10:00:00Z, by dose d3 (cepravin, after waiver w1)
+      dose d3 (cepravin, after waiver w1) from 2026-10-01T07:00:00Z until 2026-12-22T10:00:00Z
+    daisy: HELD until her calving is entered, by dose d1 (cepravin)
+      dose d1 (cepravin) from 2026-10-01T07:00:00Z until her calving is entered
+    fern: clear, after dose d4 (spectramast, after waiver w4) from 2026-10-01T07:00:00Z until 2026-12-20T06:00:00Z
+    """
+  check_case(
+    "{labels}medicine spectramast 30d calving 0",
+    entries,
+    "status periods journal --at 2026-12-20T06:00:00Z",
+    prints(expected),
+  )
+}
+
+test "a waiver's cow has to be in the herd" with scenarios {
+  entries = """
+    milking m0 2026-10-01T06:00:00Z daisy bella
+    dose d1 2026-10-01T07:00:00Z daisy cepravin
+    waiver w1 2026-12-01T10:00:00Z dasy
+    """
+  check_case(
+    "{labels}herd daisy bella",
+    entries,
+    "status periods journal --at 2026-12-20T06:00:00Z",
+    refuses(1, "dasy isn't in the herd, but waiver w1 names her"),
+  )
+}
+
+test "a birth can't be corrected to a waiver" with scenarios {
+  entries = """
+    milking m0 2026-10-01T06:00:00Z daisy
+    dose d1 2026-10-01T07:00:00Z daisy cepravin
+    birth b1 2026-12-10T03:00:00Z daisy
+    correct waiver b1 2026-12-10T03:00:00Z daisy
+    """
+  check_case(
+    labels,
+    entries,
+    "trace periods journal",
+    refuses(1, "journal:4: entry b1 is a birth, so it can't be corrected to a waiver"),
+  )
+}
+
+test "a waiver names its cow for the status and both warnings, but can't be traced" with scenarios {
+  entries = "waiver w1 2072-01-04T07:00:00Z dasy"
+  stderr = "milk: warning: dasy is in no milking, so check how her name is spelled\n"
+    + "milk: warning: waiver w1 is dated in the future, at 2072-01-04T07:00:00Z\n"
+  (command, expected) = each(
+    ("status periods journal", CommandResult { stdout: "dasy: clear\n", stderr }),
+    ("status periods journal --cow dasy", CommandResult { stdout: "dasy: clear\n", stderr }),
+    (
+      "trace periods journal --entry w1",
+      CommandResult { exit_code: 1, stderr: "{stderr}milk: entry w1 isn't a dose or a birth\n" },
+    ),
+  )
+  check_case(labels, entries, command, expected)
+}
+
 // Runs every kind of question on the drawn files, and compares all that's printed with the model.
 fn check_answers(farm: Drawn, seed: u64) {
   var rng = random.new(seed)

@@ -57,6 +57,7 @@ fn set_by_text(hold: Hold) -> Text {
   match hold.ending {
     :at(_, :period) | :period_unknown | :calving_awaited => ""
     :at(_, :birth(id)) => ", after birth {id}"
+    :at(_, :waiver(id)) => ", after waiver {id}"
   }
 }
 

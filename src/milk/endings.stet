@@ -2,9 +2,9 @@
 
 part of farm
 
-// Whether the entry is a birth of this cow's that's later than a dose that was given then.
+// Whether the entry is this cow's birth or waiver, and later than a dose that was given then.
 spec fn calves_after(entry: Entry, cow: Name, given: Moment) -> Bool {
-  entry.event is :birth(named) and named == cow and given < entry.at
+  entry.event is :birth(named) | :waiver(named) and named == cow and given < entry.at
 }
 
 // Whether a dry-cow dose's second period is still running at that moment, or has yet to begin.
@@ -28,7 +28,8 @@ spec fn Farm.right_ending(self, cow: Name, medicine: Name, given: Time) -> Endin
   second = @periods.get(:calving(medicine)) else return :at(by_period, :period)
   id = @calving_id(cow, given) else return :calving_awaited
   by_calving = @entries[id].at + second
-  if by_period >= by_calving { :at(by_period, :period) } else { :at(by_calving, :birth(id)) }
+  if by_period >= by_calving { return :at(by_period, :period) }
+  :at(by_calving, if @entries[id].event is :waiver(_) { :waiver(id) } else { :birth(id) })
 }
 
 // An entry that ends the wait of the cow's earlier dry-cow doses.
@@ -37,6 +38,7 @@ data Calving { id: Name, cow: Name, at: Time, set_by: SetBy }
 fn calving_of(id: Name, entry: Entry) -> Calving? {
   match entry.event {
     :birth(cow) => Calving { id, cow, at: entry.at, set_by: :birth(id) }
+    :waiver(cow) => Calving { id, cow, at: entry.at, set_by: :waiver(id) }
     :dose(_, _) | :milking(_) | :collection => none
   }
 }

@@ -6,15 +6,17 @@ import ./names { Name }
 pub type Event =
   | dose(cow: Name, medicine: Name)
   | birth(cow: Name)
+  | waiver(cow: Name)         // The vet ended the wait for her calving.
   | milking(cows: Set<Name>)  // These cows' milk went into the tank.
   | collection                // A truck emptied the tank.
 
-pub type Kind = dose | birth | milking | collection
+pub type Kind = dose | birth | waiver | milking | collection
 
 pub fn Event.kind(self) -> Kind {
   match self {
     :dose(_, _) => :dose
     :birth(_) => :birth
+    :waiver(_) => :waiver
     :milking(_) => :milking
     :collection => :collection
   }

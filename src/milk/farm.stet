@@ -17,7 +17,7 @@ pub type Farm {
   pub readonly periods: Map<PeriodKey, Period>,
   pub readonly entries: Map<Name, Entry>,  // By an id that the caller chooses.
 }
-  // Canceling is the only way to lose a dose, a birth, a milking or a collection.
+  // Canceling is the only way to lose an entry of any kind.
   claim every pub method except [cancel] { keeps_entries(old self, self) }
 
 // Whether every entry is still there, and of the same kind.
@@ -31,6 +31,7 @@ spec fn is_same_kind(was: Event, now: Event) -> Bool {
   match was {
     :dose(_, _) => now is :dose(_, _)
     :birth(_) => now is :birth(_)
+    :waiver(_) => now is :waiver(_)
     :milking(_) => now is :milking(_)
     :collection => now is :collection
   }
@@ -122,7 +123,7 @@ pub spec fn Farm.withholds(self, entry: Entry, cow: Name, at: Moment) -> Bool {
         or (@periods.get(:calving(medicine)) is some(second)
           and @awaits_calving(cow, entry.at, second, at)))
     :birth(mother) => mother == cow and is_within(entry.at, @periods.get(:birth), at)
-    :milking(_) | :collection => false
+    :waiver(_) | :milking(_) | :collection => false
   }
 }
 
@@ -140,7 +141,7 @@ pub spec fn Farm.has_hold(self, hold: Hold) -> Bool {
     :birth(cow) => hold.cow == cow
       and hold.cause is :birth
       and hold.ending == ending_after(entry.at, @periods.get(:birth))
-    :milking(_) | :collection => false
+    :waiver(_) | :milking(_) | :collection => false
   }
 }
 
@@ -251,13 +252,14 @@ pub spec fn Farm.is_milked(self, cow: Name) -> Bool {
   any _, entry in @entries { entry.event is :milking(cows) and cows.has(cow) }
 }
 
-pub spec fn Farm.has_dose_or_birth(self, cow: Name) -> Bool {
+// Whether she has a dose, a birth or a waiver.
+pub spec fn Farm.has_own_entry(self, cow: Name) -> Bool {
   any _, entry in @entries {
-    entry.event is :dose(named, _) | :birth(named) and named == cow
+    entry.event is :dose(named, _) | :birth(named) | :waiver(named) and named == cow
   }
 }
 
-pub spec fn Farm.names_cow(self, cow: Name) -> Bool { @is_milked(cow) or @has_dose_or_birth(cow) }
+pub spec fn Farm.names_cow(self, cow: Name) -> Bool { @is_milked(cow) or @has_own_entry(cow) }
 
 // Returns every cow that an entry names.
 pub fn Farm.cows(self) -> Set<Name> {
@@ -266,7 +268,7 @@ pub fn Farm.cows(self) -> Set<Name> {
   var cows = Set<Name>()
   for _, entry in @entries {
     match entry.event {
-      :dose(cow, _) | :birth(cow) => cows.add(cow)
+      :dose(cow, _) | :birth(cow) | :waiver(cow) => cows.add(cow)
       :milking(milked) => cows.add_all(milked)
       :collection => {}
     }
@@ -275,11 +277,11 @@ pub fn Farm.cows(self) -> Set<Name> {
   cows
 }
 
-// Returns the cows that have a dose or a birth but are in no milking, in order of their names. A
-// misspelled name shows up here, while the cow that was meant passes for clear.
+// Returns the cows that have a dose, a birth or a waiver but are in no milking, in order of their
+// names. A misspelled name shows up here, while the cow that was meant passes for clear.
 pub fn Farm.never_milked(self) -> List<Name> {
   claim every cow: Name {
-    result.has(cow) == (@has_dose_or_birth(cow) and not @is_milked(cow))
+    result.has(cow) == (@has_own_entry(cow) and not @is_milked(cow))
   }
 
   var milked = Set<Name>()
@@ -311,7 +313,7 @@ fn Farm.hold_of(self, id: Name, entry: Entry, calvings: Calvings) -> Hold? {
     :dose(cow, medicine) =>
       (cow, Cause.dose(medicine), @dose_ending(cow, medicine, entry.at, calvings))
     :birth(cow) => (cow, Cause.birth, ending_after(entry.at, @periods.get(:birth)))
-    :milking(_) | :collection => return none
+    :waiver(_) | :milking(_) | :collection => return none
   }
 
   Hold { entry: id, cow, cause, start: entry.at, ending }

@@ -1,4 +1,4 @@
-import ./samples { birth, collection, dose, hour, hours, milking }
+import ./samples { birth, collection, dose, hour, hours, milking, waiver }
 
 // Returns a farm with these entries, where penicillin's period is 48 hours and a birth's is 96.
 fn farm_with(entries: [(Str, Entry)]) -> Farm {
@@ -68,10 +68,11 @@ test "a correction to another kind is refused, with the id and both kinds" {
     ("birth", birth(2, "daisy")),
     ("milking", milking(3, "daisy")),
     ("collection", collection(4)),
+    ("waiver", waiver(5, "daisy")),
   ]
 
-  (recorded, entry) = kinds[each(0..4)]
-  (given, correction) = kinds[each(0..4)]
+  (recorded, entry) = kinds[each(0..5)]
+  (given, correction) = kinds[each(0..5)]
   before = farm_with([("e1", entry)])
   var farm = copy before
   if given == recorded {
@@ -220,6 +221,39 @@ test "with periods of 0, a dry-cow dose holds until the very moment of her calvi
   farm.record(Name("b1"), birth(50, "daisy"))
   expect farm.summary("daisy", 49) == "held by d1 until 50"
   expect farm.summary("daisy", 50) == "clear"
+}
+
+test "a waiver stands in for her calving, so both periods still run" {
+  (waived, ending) = each(
+    (0, Ending.calving_awaited),
+    (90, Ending.at(hour(100), :period)),
+    (91, Ending.at(hour(101), :waiver(Name("w1")))),
+  )
+  expect dry_farm([("d1", dose(0, "daisy", "tube")), ("w1", waiver(waived, "daisy"))]).ending()
+    == ending
+}
+
+test "of a birth and a waiver, the earlier is her calving, and of a tie the first id" {
+  var farm = dry_farm([("d1", dose(0, "daisy", "tube")), ("b", birth(200, "daisy"))])
+  farm.record(Name("c"), waiver(200, "daisy"))
+  expect farm.ending() == :at(hour(210), :birth(Name("b")))
+  farm.record(Name("a"), waiver(200, "daisy"))
+  expect farm.ending() == :at(hour(210), :waiver(Name("a")))
+  farm.correct(Name("c"), waiver(199, "daisy"))
+  expect farm.ending() == :at(hour(209), :waiver(Name("c")))
+}
+
+test "a waiver holds nothing, and lifts no other kind of hold" {
+  var farm = dry_farm([
+    ("d1", dose(0, "daisy", "penicillin")),
+    ("d2", dose(0, "bella", "new")),
+    ("b1", birth(0, "clover")),
+  ])
+  for cow in ["daisy", "bella", "clover", "fern"] { farm.record(Name(cow), waiver(1, cow)) }
+  expect farm.summary("daisy", 1) == "held by d1 until 48"
+  expect farm.summary("bella", 1) == "held by d2"
+  expect farm.summary("clover", 1) == "held by b1 until 96"
+  expect farm.status(Name("fern"), hour(1)) == :clear(none)
 }
 
 fn Farm.outside(self, herd: Str) -> List<Text> {

@@ -14,18 +14,19 @@ pub type Cause = birth | dose(medicine: Name)
 pub type PeriodKey =
   | birth
   | dose(medicine: Name)
-  | calving(medicine: Name)  // The cow's first calving after a dose of it.
+  | calving(medicine: Name)  // The cow's first birth or waiver after a dose of it.
 
 // When a hold ends, or else why it has no end.
 pub type Ending =
   | at(end: Moment, set_by: SetBy)  // The first moment after the hold.
   | period_unknown                  // The farmer hasn't supplied one.
-  | calving_awaited                 // It's a dry-cow dose, and no later calving is entered.
+  | calving_awaited                 // It's a dry-cow dose, and no later birth or waiver is entered.
 
 // What set a hold's end. Of a tie, it's the first of these.
 pub type SetBy =
-  | period           // The medicine's first or only period, or a birth's own.
-  | birth(id: Name)  // A dry-cow medicine's second period, after this birth.
+  | period            // The medicine's first or only period, or a birth's own.
+  | birth(id: Name)   // A dry-cow medicine's second period, after this birth.
+  | waiver(id: Name)  // The same, after this waiver.
 
 pub data Hold {
   entry: Name,  // The id of the dose or the birth.

@@ -25,6 +25,8 @@ pub fn dose(at: Int, cow: Str, medicine: Str) -> Entry {
 
 pub fn birth(at: Int, cow: Str) -> Entry { Entry { at: hour(at), event: :birth(Name(cow)) } }
 
+pub fn waiver(at: Int, cow: Str) -> Entry { Entry { at: hour(at), event: :waiver(Name(cow)) } }
+
 // `cows` has their names, with spaces between.
 pub fn milking(at: Int, cows: Str) -> Entry {
   Entry { at: hour(at), event: :milking(Set.of(cows.words().map(cow => Name(cow)))) }

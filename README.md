@@ -95,7 +95,8 @@ fn main() {
   farm.record(Name("c1"), Entry { at: at("2027-01-05T09:00:00Z"), event: :collection })
 
   // This dose is entered late. Its hold ended before the truck came, but its milk was in the tank.
-  farm.record(Name("d1"), Entry { at: at("2027-01-01T07:00:00Z"), event: :dose(daisy, penicillin) })
+  dose = Entry { at: at("2027-01-01T07:00:00Z"), event: :dose(daisy, penicillin, none) }
+  farm.record(Name("d1"), dose)
   for load in farm.trace_entry(Name("d1")).loads { Console.print("{load.collection.id}") }  // c1
 
   if farm.status(daisy, at("2027-01-04T18:00:00Z")) is :held(held) and held.until() is some(end) {

@@ -110,7 +110,11 @@ fn parse_entry(words: [Str]) -> (Name, Entry) {
   }
 
   event: Event = match words {
-    ["dose", _, _, cow, medicine] => :dose(parse_name(cow), parse_name(medicine))
+    ["dose", _, _, cow, medicine] => :dose(parse_name(cow), parse_name(medicine), none)
+    ["dose", _, _, cow, medicine, "vet", period] =>
+      :dose(parse_name(cow), parse_name(medicine), parse_period(period))
+    ["dose", _, _, _, _, "vet", ..] =>
+      fail Problem.expected("'dose ID TIME COW MEDICINE vet PERIOD'")
     ["dose", ..] => fail Problem.expected("'dose ID TIME COW MEDICINE'")
     ["birth", _, _, cow] => :birth(parse_name(cow))
     ["birth", ..] => fail Problem.expected("'birth ID TIME COW'")

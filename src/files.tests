@@ -134,6 +134,27 @@ test "later lines correct and cancel earlier ones" {
 
 const noon = "2027-01-01T12:00:00Z"
 
+test "a correction can add, change or drop a vet's period" {
+  endings: List<(Str, Int?)> = [("", none), ("vet 1d12h", 36), ("vet 0", 0)]
+  (first, _) = endings[each(0..3)]
+  (second, vet) = endings[each(0..3)]
+  expect journal("dose d1 {noon} vet vet {first}\ncorrect dose d1 {noon} vet vet {second}")
+    == Map.of_pairs([(Name("d1"), dose(12, "vet", "vet", vet))])
+}
+
+test "any other form of a vet's period is refused" {
+  (line, message) = each(
+    ("dose d1 {noon} a b vet", "expected 'dose ID TIME COW MEDICINE vet PERIOD'"),
+    ("dose d1 {noon} a b vet 7d vet 8d", "expected 'dose ID TIME COW MEDICINE vet PERIOD'"),
+    ("dose d1 {noon} a b 7d", "expected 'dose ID TIME COW MEDICINE'"),
+    ("dose d1 {noon} a b Vet 7d", "expected 'dose ID TIME COW MEDICINE'"),
+    ("dose d1 {noon} a vet 7d", "expected 'dose ID TIME COW MEDICINE'"),
+    ("dose d1 {noon} a b vet 7", "'7' isn't a period such as 96h or 4d, of 0 to 10,000 years"),
+    ("birth b1 {noon} a vet 7d", "expected 'birth ID TIME COW'"),
+  )
+  expect journal_error(line) == "1: {message}"
+}
+
 test "a mistake is reported with its line" {
   expect journal_error("#\ndoze d1 {noon} a b")
     == "2: expected a dose, birth, waiver, milking or collection"

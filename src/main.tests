@@ -484,6 +484,33 @@ test "a waiver names its cow for the status and both warnings, but can't be trac
   check_case(labels, entries, command, expected)
 }
 
+test "a vet's period lengthens one dose, and never shortens or ends one" with scenarios {
+  entries = """
+    milking m0 2026-09-01T06:00:00Z bella clover daisy fern hazel
+    dose d1 2027-01-01T07:00:00Z daisy penicillin
+    correct dose d1 2027-01-01T07:00:00Z daisy penicillin vet 7d
+    dose d2 2027-01-02T07:00:00Z daisy penicillin
+    dose d3 2027-01-01T07:00:00Z bella penicillin vet 2d
+    dose d4 2027-01-01T07:00:00Z clover new-spray vet 1d
+    dose d5 2026-10-01T07:00:00Z fern cepravin vet 80d
+    birth b1 2026-12-10T03:00:00Z fern
+    dose d6 2026-10-01T07:00:00Z hazel cepravin vet 80d
+    """
+  expected = """
+    bella: HELD until 2027-01-05T07:00:00Z, by dose d3 (penicillin)
+      dose d3 (penicillin) from 2027-01-01T07:00:00Z until 2027-01-05T07:00:00Z
+    clover: HELD until its period is known, by dose d4 (new-spray)
+      dose d4 (new-spray) from 2027-01-01T07:00:00Z until its period is known
+    daisy: HELD until 2027-01-08T07:00:00Z, by dose d1 (penicillin, vet's period)
+      dose d1 (penicillin, vet's period) from 2027-01-01T07:00:00Z until 2027-01-08T07:00:00Z
+      dose d2 (penicillin) from 2027-01-02T07:00:00Z until 2027-01-06T07:00:00Z
+    fern: clear, after dose d5 (cepravin, vet's period) from 2026-10-01T07:00:00Z until 2026-12-20T07:00:00Z
+    hazel: HELD until her calving is entered, by dose d6 (cepravin)
+      dose d6 (cepravin) from 2026-10-01T07:00:00Z until her calving is entered
+    """
+  check_case(labels, entries, "status periods journal --at 2027-01-04T06:00:00Z", prints(expected))
+}
+
 // Runs every kind of question on the drawn files, and compares all that's printed with the model.
 fn check_answers(farm: Drawn, seed: u64) {
   var rng = random.new(seed)

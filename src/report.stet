@@ -58,6 +58,7 @@ fn set_by_text(hold: Hold) -> Text {
     :at(_, :period) | :period_unknown | :calving_awaited => ""
     :at(_, :birth(id)) => ", after birth {id}"
     :at(_, :waiver(id)) => ", after waiver {id}"
+    :at(_, :vet) => ", vet's period"
   }
 }
 

@@ -21,8 +21,8 @@ spec fn Farm.calving_id(self, cow: Name, given: Moment) -> Name? {
     .min_by(id => (@entries[id].at, id))
 }
 
-// A dose ends at the latest of its ends. Of a tie, the first period comes before her calving.
-spec fn Farm.right_ending(self, cow: Name, medicine: Name, given: Time) -> Ending {
+// By its label, a dose ends at the later of two times, and a tie goes to the first period.
+spec fn Farm.label_ending(self, cow: Name, medicine: Name, given: Time) -> Ending {
   first = @periods.get(:dose(medicine)) else return :period_unknown
   by_period = given + first
   second = @periods.get(:calving(medicine)) else return :at(by_period, :period)
@@ -32,6 +32,16 @@ spec fn Farm.right_ending(self, cow: Name, medicine: Name, given: Time) -> Endin
   :at(by_calving, if @entries[id].event is :waiver(_) { :waiver(id) } else { :birth(id) })
 }
 
+// The vet's period sets the end only if the label gives one, and that's earlier.
+spec fn Farm.right_ending(self, cow: Name, medicine: Name, vet: Period?, given: Time) -> Ending {
+  by_label = @label_ending(cow, medicine, given)
+  if by_label is :at(end, _) and vet is some(period) and given + period > end {
+    :at(given + period, :vet)
+  } else {
+    by_label
+  }
+}
+
 // An entry that ends the wait of the cow's earlier dry-cow doses.
 data Calving { id: Name, cow: Name, at: Time, set_by: SetBy }
 
@@ -39,7 +49,7 @@ fn calving_of(id: Name, entry: Entry) -> Calving? {
   match entry.event {
     :birth(cow) => Calving { id, cow, at: entry.at, set_by: :birth(id) }
     :waiver(cow) => Calving { id, cow, at: entry.at, set_by: :waiver(id) }
-    :dose(_, _) | :milking(_) | :collection => none
+    :dose(_, _, _) | :milking(_) | :collection => none
   }
 }
 
@@ -55,7 +65,14 @@ fn first_calving(calvings: Calvings, cow: Name, given: Time) -> Calving? {
   hers.filter(calving => given < calving.at).min_by(calving => (calving.at, calving.id))
 }
 
-fn Farm.dose_ending(self, cow: Name, medicine: Name, given: Time, calvings: Calvings) -> Ending {
+fn Farm.dose_ending(
+  self,
+  cow: Name,
+  medicine: Name,
+  vet: Period?,
+  given: Time,
+  calvings: Calvings,
+) -> Ending {
   first = @periods.get(:dose(medicine)) else return :period_unknown
   var ending = ending_after(given, first)
   if @periods.get(:calving(medicine)) is some(second) {
@@ -63,5 +80,6 @@ fn Farm.dose_ending(self, cow: Name, medicine: Name, given: Time, calvings: Calv
     ending.extend_to(calving.at + second, calving.set_by)
   }
 
+  if vet is some(period) { ending.extend_to(given + period, :vet) }
   ending
 }

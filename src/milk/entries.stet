@@ -1,10 +1,10 @@
 // What a farm records.
 
-import ./holds { Time }
+import ./holds { Period, Time }
 import ./names { Name }
 
 pub type Event =
-  | dose(cow: Name, medicine: Name)
+  | dose(cow: Name, medicine: Name, vet: Period?)  // A vet's period can only lengthen the hold.
   | birth(cow: Name)
   | waiver(cow: Name)         // The vet ended the wait for her calving.
   | milking(cows: Set<Name>)  // These cows' milk went into the tank.
@@ -14,7 +14,7 @@ pub type Kind = dose | birth | waiver | milking | collection
 
 pub fn Event.kind(self) -> Kind {
   match self {
-    :dose(_, _) => :dose
+    :dose(_, _, _) => :dose
     :birth(_) => :birth
     :waiver(_) => :waiver
     :milking(_) => :milking

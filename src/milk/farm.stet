@@ -29,7 +29,7 @@ spec fn keeps_entries(before: Farm, after: Farm) -> Bool {
 
 spec fn is_same_kind(was: Event, now: Event) -> Bool {
   match was {
-    :dose(_, _) => now is :dose(_, _)
+    :dose(_, _, _) => now is :dose(_, _, _)
     :birth(_) => now is :birth(_)
     :waiver(_) => now is :waiver(_)
     :milking(_) => now is :milking(_)
@@ -118,8 +118,9 @@ pub fn Farm.cancel(edit self, id: Name) fails Refusal {
 // Whether this entry keeps the cow's milk out of the tank at that moment.
 pub spec fn Farm.withholds(self, entry: Entry, cow: Name, at: Moment) -> Bool {
   match entry.event {
-    :dose(dosed, medicine) => dosed == cow
+    :dose(dosed, medicine, vet) => dosed == cow
       and (is_within(entry.at, @periods.get(:dose(medicine)), at)
+        or (vet is not none and is_within(entry.at, vet, at))
         or (@periods.get(:calving(medicine)) is some(second)
           and @awaits_calving(cow, entry.at, second, at)))
     :birth(mother) => mother == cow and is_within(entry.at, @periods.get(:birth), at)
@@ -135,9 +136,9 @@ pub spec fn Farm.is_withheld(self, cow: Name, at: Moment) -> Bool {
 // time, with the right ending.
 pub spec fn Farm.has_hold(self, hold: Hold) -> Bool {
   @entries.get(hold.entry) is some(entry) and hold.start == entry.at and match entry.event {
-    :dose(cow, medicine) => hold.cow == cow
+    :dose(cow, medicine, vet) => hold.cow == cow
       and hold.cause == :dose(medicine)
-      and hold.ending == @right_ending(cow, medicine, entry.at)
+      and hold.ending == @right_ending(cow, medicine, vet, entry.at)
     :birth(cow) => hold.cow == cow
       and hold.cause is :birth
       and hold.ending == ending_after(entry.at, @periods.get(:birth))
@@ -184,7 +185,7 @@ pub fn Farm.status(self, cow: Name, at: Time) -> Status {
 
   // A cow who was given a medicine with no known period is never cleared, or promised a time.
   claim every _, entry in @entries {
-    if entry.event is :dose(dosed, medicine)
+    if entry.event is :dose(dosed, medicine, _)
         and dosed == cow
         and entry.at <= at
         and not @periods.has(:dose(medicine)) {
@@ -255,7 +256,7 @@ pub spec fn Farm.is_milked(self, cow: Name) -> Bool {
 // Whether she has a dose, a birth or a waiver.
 pub spec fn Farm.has_own_entry(self, cow: Name) -> Bool {
   any _, entry in @entries {
-    entry.event is :dose(named, _) | :birth(named) | :waiver(named) and named == cow
+    entry.event is :dose(named, _, _) | :birth(named) | :waiver(named) and named == cow
   }
 }
 
@@ -268,7 +269,7 @@ pub fn Farm.cows(self) -> Set<Name> {
   var cows = Set<Name>()
   for _, entry in @entries {
     match entry.event {
-      :dose(cow, _) | :birth(cow) | :waiver(cow) => cows.add(cow)
+      :dose(cow, _, _) | :birth(cow) | :waiver(cow) => cows.add(cow)
       :milking(milked) => cows.add_all(milked)
       :collection => {}
     }
@@ -310,8 +311,8 @@ fn Farm.holds(self) -> List<Hold> {
 
 fn Farm.hold_of(self, id: Name, entry: Entry, calvings: Calvings) -> Hold? {
   (cow, cause, ending) = match entry.event {
-    :dose(cow, medicine) =>
-      (cow, Cause.dose(medicine), @dose_ending(cow, medicine, entry.at, calvings))
+    :dose(cow, medicine, vet) =>
+      (cow, Cause.dose(medicine), @dose_ending(cow, medicine, vet, entry.at, calvings))
     :birth(cow) => (cow, Cause.birth, ending_after(entry.at, @periods.get(:birth)))
     :waiver(_) | :milking(_) | :collection => return none
   }

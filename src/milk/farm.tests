@@ -256,6 +256,30 @@ test "a waiver holds nothing, and lifts no other kind of hold" {
   expect farm.status(Name("fern"), hour(1)) == :clear(none)
 }
 
+test "a vet's period sets the end only if it ends after the label's" {
+  (medicine, calved, vet, ending) = each(
+    ("penicillin", 1, 0, Ending.at(hour(48), :period)),
+    ("penicillin", 1, 48, Ending.at(hour(48), :period)),
+    ("penicillin", 1, 49, Ending.at(hour(49), :vet)),
+    ("tube", 200, 210, Ending.at(hour(210), :birth(Name("b1")))),
+    ("tube", 200, 211, Ending.at(hour(211), :vet)),
+    ("tube", 0, 211, Ending.calving_awaited),
+    ("new", 1, 211, Ending.period_unknown),
+  )
+  farm = dry_farm([("d1", dose(0, "daisy", medicine, vet)), ("b1", birth(calved, "daisy"))])
+  expect farm.ending() == ending
+}
+
+test "the longest periods after the latest times aren't cut short" {
+  latest: Time = Moment.from_seconds(253_402_300_799)
+  longest: Period = 24h * 3_652_425
+  var farm = dry_farm([("d1", dose(0, "daisy", "tube", 24 * 3_652_425))])
+  farm.record(Name("w1"), Entry { at: latest, event: :waiver(Name("daisy")) })
+  expect farm.ending() is :at(end, :vet) and end - hour(0) == longest
+  farm.set_period(:calving(Name("tube")), longest)
+  expect farm.ending() is :at(end, :waiver(_)) and end - latest == longest
+}
+
 fn Farm.outside(self, herd: Str) -> List<Text> {
   @unlisted(Set.of(herd.words().map(cow => Name(cow)))).map(each => "{each.cow} {each.entry}")
 }

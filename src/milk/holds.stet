@@ -27,6 +27,7 @@ pub type SetBy =
   | period            // The medicine's first or only period, or a birth's own.
   | birth(id: Name)   // A dry-cow medicine's second period, after this birth.
   | waiver(id: Name)  // The same, after this waiver.
+  | vet               // The vet's period for this dose.
 
 pub data Hold {
   entry: Name,  // The id of the dose or the birth.

@@ -13,7 +13,10 @@ test "the example in README.md" {
   })
 
   herd.record(Name("c1"), Entry { at: at("2027-01-05T09:00:00Z"), event: :collection })
-  herd.record(Name("d1"), Entry { at: at("2027-01-01T07:00:00Z"), event: :dose(daisy, penicillin) })
+  herd.record(Name("d1"), Entry {
+    at: at("2027-01-01T07:00:00Z"),
+    event: :dose(daisy, penicillin, none),
+  })
 
   expect herd.trace_entry(Name("d1")).loads.map(load => load.collection.id) == [Name("c1")]
   expect herd.status(daisy, at("2027-01-04T18:00:00Z")) is :held(held)

@@ -19,8 +19,8 @@ pub fn hold(entry: Str, start: Int, period: Int?) -> Hold {
   }
 }
 
-pub fn dose(at: Int, cow: Str, medicine: Str) -> Entry {
-  Entry { at: hour(at), event: :dose(Name(cow), Name(medicine)) }
+pub fn dose(at: Int, cow: Str, medicine: Str, vet: Int? = none) -> Entry {
+  Entry { at: hour(at), event: :dose(Name(cow), Name(medicine), vet.map(hours)) }
 }
 
 pub fn birth(at: Int, cow: Str) -> Entry { Entry { at: hour(at), event: :birth(Name(cow)) } }

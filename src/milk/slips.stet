@@ -8,7 +8,7 @@ pub data Unlisted { cow: Name, entry: Name }
 
 spec fn is_named_in(event: Event, cow: Name) -> Bool {
   match event {
-    :dose(named, _) | :birth(named) | :waiver(named) => named == cow
+    :dose(named, _, _) | :birth(named) | :waiver(named) => named == cow
     :milking(cows) => cows.has(cow)
     :collection => false
   }
@@ -78,7 +78,7 @@ fn cows_outside(herd: Set<Name>, event: Event) -> Set<Name> {
   }
 
   match event {
-    :dose(cow, _) | :birth(cow) | :waiver(cow) => Set.of([cow]).difference(herd)
+    :dose(cow, _, _) | :birth(cow) | :waiver(cow) => Set.of([cow]).difference(herd)
     :milking(cows) => cows.difference(herd)
     :collection => Set()
   }

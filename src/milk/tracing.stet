@@ -164,7 +164,8 @@ fn without_repeats(holds: [Hold]) -> List<Hold> {
 // Traces just one dose or birth, such as one that was entered late. It names a collection even if
 // another hold affects it too.
 pub fn Farm.trace_entry(self, source: Name) -> Trace fails Refusal {
-  claim succeeds == (@entries.get(source) is some(entry) and entry.event is :dose(_, _) | :birth(_))
+  claim succeeds
+    == (@entries.get(source) is some(entry) and entry.event is :dose(_, _, _) | :birth(_))
   claim if succeeds {
     every id: Name { result.names(id) == @affects(@entries[source], id) }
   }

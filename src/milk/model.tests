@@ -4,28 +4,30 @@ import ./entries { Entry }
 import ./farm { Farm }
 import ./holds { PeriodKey }
 import ./names { Name }
-import ./samples { birth, collection, dose, hour, hours, milking }
+import ./samples { birth, collection, dose, hour, hours, milking, waiver }
 import ./tank { Breach, Trace }
 
 // The world is small, so that entries often overlap and tie.
 type Hour = Int where 0 <= it <= 9
 type Cow = daisy | bella
 type Reason = calving | pill | jab
-type Fact = treated(Cow, Reason) | milked(Cow, Cow) | collected
+type Fact = treated(Cow, Reason, vet: Hour?) | waived(Cow) | milked(Cow, Cow) | collected
 
 type Step =
   | record(Hour, Fact)
   | correct(pick: u8, Hour, Fact)
   | cancel(pick: u8)
   | set_period(Reason, Hour?)
+  | set_second_period(Reason, Hour?)
 
 data Row { id: Text, at: Int, fact: Fact }
-data Model { rows: List<Row>, periods: Map<Reason, Int> }
+data Model { rows: List<Row>, periods: Map<Reason, Int>, second_periods: Map<Reason, Int> }
 
 fn entry_for(at: Int, fact: Fact) -> Entry {
   match fact {
-    :treated(cow, :calving) => birth(at, cow.name)
-    :treated(cow, reason) => dose(at, cow.name, reason.name)
+    :treated(cow, :calving, _) => birth(at, cow.name)
+    :treated(cow, reason, vet) => dose(at, cow.name, reason.name, vet)
+    :waived(cow) => waiver(at, cow.name)
     :milked(first, second) => milking(at, "{first.name} {second.name}")
     :collected => collection(at)
   }
@@ -33,8 +35,9 @@ fn entry_for(at: Int, fact: Fact) -> Entry {
 
 fn kind_of(fact: Fact) -> Text {
   match fact {
-    :treated(_, :calving) => "birth"
-    :treated(_, _) => "dose"
+    :treated(_, :calving, _) => "birth"
+    :treated(_, _, _) => "dose"
+    :waived(_) => "waiver"
     :milked(_, _) => "milking"
     :collected => "collection"
   }
@@ -43,6 +46,7 @@ fn kind_of(fact: Fact) -> Text {
 // Takes the steps in both a farm and the model.
 fn play(steps: [Step]) -> (Farm, Model) {
   var farm = Farm(), rows = List<Row>(), periods = Map<Reason, Int>()
+  var second_periods = Map<Reason, Int>()
   for number, step in steps {
     match step {
       :record(at, fact) => {
@@ -64,27 +68,52 @@ fn play(steps: [Step]) -> (Farm, Model) {
         farm.set_period(key, period.map(count => hours(count)))
         if period is some(count) { periods[reason] = count } else { periods.swap_remove(reason) }
       }
+      :set_second_period(reason, period) => if reason is not :calving {
+        farm.set_period(:calving(Name(reason.name)), period.map(count => hours(count)))
+        second_periods.swap_remove(reason)
+        if period is some(count) { second_periods[reason] = count }
+      }
     }
   }
 
-  (farm, Model { rows, periods })
+  (farm, Model { rows, periods, second_periods })
+}
+
+// Every hold that has an end is over before this hour.
+const never_hour = 20
+
+// Counts the hours since the cow's first birth or waiver after hour `given`, if she's had one by
+// now.
+fn Model.since_calving(self, cow: Cow, given: Int, now: Int) -> Int? {
+  for at in given + 1..=now {
+    for row in @rows.filter(each => each.at == at) {
+      if row.fact is :treated(her, :calving, _) | :waived(her) and her == cow { return now - at }
+    }
+  }
+
+  none
 }
 
 // Returns the ids of the doses and births that hold the cow in this hour.
 fn Model.holding(self, cow: Cow, now: Int) -> List<Text> {
   @rows.filter_map(row => {
-    :treated(treated, reason) = row.fact else return none
-    is_over = @periods.get(reason) is some(period) and now >= row.at + period
+    :treated(treated, reason, vet) = row.fact else return none
+    var is_over = @periods.get(reason) is some(period) and now >= row.at + period
+    if reason is not :calving and vet is some(longer) and now < row.at + longer { is_over = false }
+    if @second_periods.get(reason) is some(second) {
+      is_over = is_over and @since_calving(cow, row.at, now) is some(since) and since >= second
+    }
+
     if treated == cow and row.at <= now and not is_over { row.id } else { none }
   })
 }
 
-// Returns the ids of the doses and births for which the cow was already awaiting a period.
+// Returns the ids of the doses and births with no end, where the cow already had one like it.
 fn Model.repeats(self) -> List<Text> {
   var awaited = Set<(Cow, Reason)>(), ids = List<Text>()
   for row in @rows.sorted_by(each => (each.at, each.id)) {
-    :treated(cow, reason) = row.fact else continue
-    if not @periods.has(reason) and not awaited.add((cow, reason)) { ids.push(row.id) }
+    :treated(cow, reason, _) = row.fact else continue
+    if @holding(cow, never_hour).has(row.id) and not awaited.add((cow, reason)) { ids.push(row.id) }
   }
 
   ids
@@ -126,34 +155,61 @@ fn lines_of(trace: Trace) -> List<Text> {
 
 fn lot_of(breach: Breach) -> Text { "{breach.milking} {breach.hold.cow} {breach.hold.entry}" }
 
-test "traces agree with a simulated tank" (steps: List<Step>) {
-  (farm, model) = play(steps)
+fn check_traces(farm: Farm, model: Model) {
   expect lines_of(farm.trace()) == model.bad_milk(none)
-  for row in model.rows.filter(each => each.fact is :treated(_, _)) {
+  for row in model.rows.filter(each => each.fact is :treated(_, _, _)) {
     expect lines_of(farm.trace_entry(Name(row.id))) == model.bad_milk(row.id)
   }
 }
 
-test "a cow's status agrees with waiting hour by hour" (steps: List<Step>, cow: Cow, now: Hour) {
-  (farm, model) = play(steps)
-
-  // Every known hold is over by hour 18.
+fn check_status(farm: Farm, model: Model, cow: Cow, now: Hour) {
   var clear_at = Int(now)
-  while clear_at < 20 and model.holding(cow, clear_at).size > 0 { clear_at += 1 }
+  while clear_at < never_hour and model.holding(cow, clear_at).size > 0 { clear_at += 1 }
 
   match farm.status(Name(cow.name), hour(now)) {
     :clear(_) => expect clear_at == now
     :held(held) => {
-      expect held.until() == if clear_at == 20 { none } else { hour(clear_at) }
+      expect held.until() == if clear_at == never_hour { none } else { hour(clear_at) }
       expect model.holding(cow, clear_at - 1).has(held.deciding.entry.key)
     }
   }
 }
 
+test "traces agree with a simulated tank" (steps: List<Step>) {
+  (farm, model) = play(steps)
+  check_traces(farm, model)
+}
+
+test "a cow's status agrees with waiting hour by hour" (steps: List<Step>, cow: Cow, now: Hour) {
+  (farm, model) = play(steps)
+  check_status(farm, model, cow, now)
+}
+
+// Generated steps seldom give a medicine both periods, and a cow a dose of it and then a calving.
+test "a dry cow's answers agree with the model" (
+  periods: (Hour, Hour),
+  dosed: Hour,
+  vet: Hour?,
+  calved: Hour,
+  steps: List<Step>,
+) {
+  start: List<Step> = [
+    :set_period(:calving, 1),
+    :set_period(:pill, periods.0),
+    :set_second_period(:pill, periods.1),
+    :record(dosed, :treated(:daisy, :pill, vet)),
+    :record(calved, each(Fact.waived(:daisy), Fact.treated(:daisy, :calving, none))),
+  ]
+
+  (farm, model) = play(start + steps)
+  check_traces(farm, model)
+  for now in 0..=9 { check_status(farm, model, :daisy, now) }
+}
+
 test "the herd's status has each recorded cow's own" (steps: List<Step>, now: Hour) {
   (farm, model) = play(steps)
   cows = Cow.all.filter(cow => model.rows.any(row => match row.fact {
-    :treated(treated, _) => treated == cow
+    :treated(treated, _, _) | :waived(treated) => treated == cow
     :milked(first, second) => first == cow or second == cow
     :collected => false
   }))

@@ -1,28 +1,54 @@
 // Works out all that the command should print for drawn files, by living through them hour by hour.
 // It shares no code with the program.
-import ./drawn { Drawn, kind_of, last_entry_hour, longest_period }
+import ./drawn { Drawn, Row, kind_of, last_entry_hour, longest_period }
 
-data Treatment { id: Text, cow: Text, cause: Text, start: Int, end: Int }
+data Treatment { id: Text, cow: Text, cause: Text, start: Int, end: Int, why: Text }
 
-// The end of a hold whose period isn't known, which is after every other.
+// The end of a hold that has none, which is after every other.
 const no_end = last_entry_hour + longest_period + 1
 
 // Returns the cow's doses and births, in order of their starts and then their ids.
 fn treatments(farm: Drawn, cow: Str) -> List<Treatment> {
   hers = farm.rows.filter_map(row => {
-    :treated(treated, cause) = row.fact else return none
+    :treated(treated, cause, vet) = row.fact else return none
     if treated != cow { return none }
-    end = if farm.periods.get(cause) is some(period) { row.at + period } else { no_end }
-    Treatment { id: row.id, cow, cause, start: row.at, end }
+    possible = ends(farm, cow, cause, row.at, vet)
+    end = possible.map(each => each.0).max() else panic("there's always one")
+    why = possible.filter(each => each.0 == end)[0].1
+    Treatment { id: row.id, cow, cause, start: row.at, end, why }
   })
 
   hers.sorted_by(each => (each.start, each.id))
 }
 
+// Returns each time that a hold has to last until, with the words for it, in the order for ties.
+fn ends(farm: Drawn, cow: Str, cause: Str, start: Int, vet: Int?) -> List<(Int, Text)> {
+  first = farm.periods.get(cause) else return [(no_end, "")]
+  var all: List<(Int, Text)> = [(start + first, "")]
+  if farm.second_periods.get(cause) is some(second) {
+    row = calving(farm, cow, start) else return [(no_end, "")]
+    all.push((row.at + second, ", after {kind_of(row.fact)} {row.id}"))
+  }
+
+  if vet is some(period) { all.push((start + period, ", vet's period")) }
+  all
+}
+
+// Waits from the hour after a dose for the cow's birth or waiver.
+fn calving(farm: Drawn, cow: Str, dosed: Int) -> Row? {
+  for now in dosed + 1..=last_entry_hour {
+    for row in farm.rows.filter(each => each.at == now).sorted_by(each => each.id) {
+      if row.fact is :treated(her, "birth", _) | :waived(her) and her == cow { return row }
+    }
+  }
+
+  none
+}
+
 pub fn cows(farm: Drawn) -> List<Text> {
   var names = Set<Text>()
   for row in farm.rows {
-    if row.fact is :treated(cow, _) { names.add(cow) }
+    if row.fact is :treated(cow, _, _) | :waived(cow) { names.add(cow) }
     if row.fact is :milked(milked) { names.extend(milked) }
   }
 
@@ -35,7 +61,7 @@ pub fn unlisted(farm: Drawn, herd: [Text]) -> Text {
   var text = ""
   for cow in cows(farm).filter(each => not herd.has(each)) {
     first = rows.filter(row => match row.fact {
-      :treated(treated, _) => treated == cow
+      :treated(treated, _, _) | :waived(treated) => treated == cow
       :milked(milked) => milked.has(cow)
       :collected => false
     })[0]
@@ -82,8 +108,9 @@ pub fn status(farm: Drawn, cow: Str, now: Int) -> Text {
 // Returns those of a cow's doses and births that a trace follows, in order of their ids.
 fn traced(hers: [Treatment], only_source: Str?) -> List<Treatment> {
   if only_source is some(id) { return hers.filter(each => each.id == id) }
+  endless = hers.filter(each => each.end == no_end)
   hers
-    .filter(each => each.end != no_end or hers.filter(one => one.cause == each.cause)[0] == each)
+    .filter(each => each.end != no_end or endless.filter(one => one.cause == each.cause)[0] == each)
     .sorted_by(each => each.id)
 }
 
@@ -119,11 +146,16 @@ pub fn trace(farm: Drawn, only_source: Str?) -> Text {
 }
 
 fn reason(each: Treatment) -> Text {
-  if each.cause == "birth" { "birth {each.id}" } else { "dose {each.id} ({each.cause})" }
+  if each.cause == "birth" { "birth {each.id}" } else { "dose {each.id} ({each.cause}{each.why})" }
 }
 
 fn until(farm: Drawn, each: Treatment) -> Text {
-  if each.end == no_end { "until its period is known" } else { "until {farm.utc_stamp(each.end)}" }
+  if each.end != no_end { return "until {farm.utc_stamp(each.end)}" }
+  if farm.periods.has(each.cause) {
+    "until her calving is entered"
+  } else {
+    "until its period is known"
+  }
 }
 
 fn span(farm: Drawn, each: Treatment) -> Text {

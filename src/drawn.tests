@@ -3,25 +3,31 @@
 import random { Rng }
 
 pub type HerdSize = Int where 1 <= it <= 300
-pub type LineCount = Int where 0 <= it <= 40
+pub type LineCount = Int where 0 <= it <= 60
 
 // A cause is "birth" or a medicine's name. Times are hours since the start of `days[1]`.
-pub type Fact = treated(cow: Text, cause: Text) | milked(cows: List<Text>) | collected
+pub type Fact =
+  | treated(cow: Text, cause: Text, vet: Int?)
+  | waived(cow: Text)
+  | milked(cows: List<Text>)
+  | collected
+
 pub data Row { id: Text, at: Int, fact: Fact }
 
 pub data Drawn {
   periods_text: Text = "",
   journal_text: Text = "",
   periods: Map<Text, Int> = Map(),
-  rows: List<Row> = [],  // The entries that are left after all corrections.
-  seconds: Int,          // Every time is this far past its hour.
+  second_periods: Map<Text, Int> = Map(),  // Of the dry-cow medicines.
+  rows: List<Row> = [],                    // The entries that are left after all corrections.
+  seconds: Int,                            // Every time is this far past its hour.
 }
 
 // Entries are on a grid of 6 hours, so that they often tie with each other and with a hold's end.
 pub const last_entry_hour = 72
 pub const longest_period = 54
 
-const causes: List<Text> = ["birth", "pen", "pen-g", "sérum"]
+const causes: List<Text> = ["birth", "pen", "pen-g", "sérum", "tube"]
 
 const days: List<Text> = [
   "2028-02-26", "2028-02-27", "2028-02-28", "2028-02-29", "2028-03-01", "2028-03-02", "2028-03-03",
@@ -50,7 +56,7 @@ pub fn draw(seed: u64, herd_size: HerdSize, line_count: LineCount) -> Drawn {
   // A late dose for every cow makes each name on each milking line matter to the answers.
   if rng.below(2) == 0 {
     for cow in herd {
-      row = Row { id: "all-{cow}", at: 6 * rng.below(3), fact: :treated(cow, "pen") }
+      row = Row { id: "all-{cow}", at: 6 * rng.below(3), fact: :treated(cow, "pen", none) }
       lines.push(drawn.words_of(edit rng, row))
       drawn.rows.push(row)
     }
@@ -64,16 +70,31 @@ fn Drawn.draw_periods(edit self, edit rng: Rng) -> List<List<Text>> {
   var lines = List<List<Text>>()
   for cause in causes {
     if rng.below(5) == 0 { continue }
-    hours = 6 * rng.below(longest_period / 6 + 1)
-    @periods[cause] = hours
-    in_days = if hours % 24 == 0 { "{hours / 24}d" } else { "{hours / 24}d{hours % 24}h" }
-    period = pick(edit rng, ["{hours}h", in_days])
-    medicine = any_case(edit rng, cause)
-    lines.push(if cause == "birth" { ["birth", period] } else { ["medicine", medicine, period] })
+    @periods[cause] = draw_period(edit rng)
+    var words: List<Text> = if cause == "birth" {
+      ["birth"]
+    } else {
+      ["medicine", any_case(edit rng, cause)]
+    }
+
+    words.push(period_text(edit rng, @periods[cause]))
+    if cause == "tube" or (cause == "sérum" and rng.below(2) == 0) {
+      @second_periods[cause] = draw_period(edit rng)
+      words += ["calving", period_text(edit rng, @second_periods[cause])]
+    }
+
+    lines.push(words)
   }
 
   rng.shuffle(edit lines)
   lines
+}
+
+fn draw_period(edit rng: Rng) -> Int { 6 * rng.below(longest_period / 6 + 1) }
+
+fn period_text(edit rng: Rng, hours: Int) -> Text {
+  in_days = if hours % 24 == 0 { "{hours / 24}d" } else { "{hours / 24}d{hours % 24}h" }
+  pick(edit rng, ["{hours}h", in_days])
 }
 
 // Returns lines for a periods file that list these cows, in any order and any number to a line.
@@ -114,7 +135,7 @@ fn Drawn.draw_line(edit self, edit rng: Rng, herd: [Text]) -> List<Text> {
 pub fn draw_hour(edit rng: Rng) -> Int { 6 * rng.below(last_entry_hour / 6 + 1) }
 
 fn draw_fact(edit rng: Rng, herd: [Text]) -> Fact {
-  match rng.below(5) {
+  match rng.below(7) {
     0 => :collected
     1 | 2 => {
       // Any part of the herd, in any order, and at times with a cow named twice.
@@ -125,14 +146,31 @@ fn draw_fact(edit rng: Rng, herd: [Text]) -> Fact {
       :milked(cows)
     }
     // Just a few cows are treated, so that their holds overlap.
-    else => :treated(pick(edit rng, herd.first_items(3)), pick(edit rng, causes))
+    3 | 4 => {
+      cow = pick(edit rng, herd.first_items(3))
+      cause = pick(edit rng, causes)
+      draw_treatment(edit rng, cow, cause)
+    }
+    // One cow is often tubed and often calves, so that a dose has several calvings to choose from.
+    else => if rng.below(3) == 0 {
+      :waived(herd[0])
+    } else {
+      cause = pick(edit rng, ["tube", "tube", "birth"])
+      draw_treatment(edit rng, herd[0], cause)
+    }
   }
+}
+
+fn draw_treatment(edit rng: Rng, cow: Str, cause: Str) -> Fact {
+  has_vet = cause != "birth" and rng.below(3) == 0
+  :treated(cow, cause, if has_vet { draw_period(edit rng) } else { none })
 }
 
 pub fn kind_of(fact: Fact) -> Text {
   match fact {
-    :treated(_, "birth") => "birth"
-    :treated(_, _) => "dose"
+    :treated(_, "birth", _) => "birth"
+    :treated(_, _, _) => "dose"
+    :waived(_) => "waiver"
     :milked(_) => "milking"
     :collected => "collection"
   }
@@ -140,8 +178,8 @@ pub fn kind_of(fact: Fact) -> Text {
 
 fn Drawn.words_of(self, edit rng: Rng, row: Row) -> List<Text> {
   names: List<Text> = match row.fact {
-    :treated(cow, "birth") => [cow]
-    :treated(cow, medicine) => [cow, medicine]
+    :treated(cow, "birth", _) | :waived(cow) => [cow]
+    :treated(cow, medicine, _) => [cow, medicine]
     :milked(cows) => cows
     :collected => []
   }
@@ -152,6 +190,7 @@ fn Drawn.words_of(self, edit rng: Rng, row: Row) -> List<Text> {
     @any_stamp(edit rng, row.at),
   ]
   for name in names { words.push(any_case(edit rng, name)) }
+  if row.fact is :treated(_, _, some(vet)) { words += ["vet", period_text(edit rng, vet)] }
   words
 }
 

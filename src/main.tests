@@ -525,7 +525,7 @@ fn check_answers(farm: Drawn, seed: u64) {
   expect run_command("trace periods journal")
     == CommandResult { stdout: answers.trace(farm, none), stderr }
 
-  sources = farm.rows.filter(row => row.fact is :treated(_, _)).map(row => row.id)
+  sources = farm.rows.filter(row => row.fact is :treated(_, _, _)).map(row => row.id)
   if sources.size > 0 {
     source = pick(edit rng, sources)
     expect run_command("trace periods journal --entry {any_case(edit rng, source)}")
@@ -571,7 +571,22 @@ test "a bad line anywhere in a drawn journal gives no answer" (seed: u64, lines:
 // Generated sizes lean toward small ones, so these make sure of busy journals and long lines.
 test "full journals get the model's answers" with scenarios {
   seed = u64(each(0..12))
-  with_files(() => check_answers(draw(seed, each(2, 300), 40), seed))
+  with_files(() => check_answers(draw(seed, each(2, 300), 60), seed))
+}
+
+test "full journals reach every way that a dose can end" {
+  var printed = ""
+  for seed in 0..12 { printed += answers.trace(draw(u64(seed), 2, 60), none) }
+  expect printed.contains(
+    each(
+      "(tube) until 2028",
+      ", after birth ",
+      ", after waiver ",
+      ", vet's period)",
+      "until her calving is entered",
+      "until its period is known",
+    )
+  )
 }
 
 // Lists every cow that the drawn journal names, and then leaves some of them out.
@@ -606,5 +621,5 @@ test "a herd list changes no answer, or else stops them all" (
 
 test "full journals are checked against the herd" with scenarios {
   seed = u64(each(0..6))
-  with_files(() => check_herd(draw(seed, each(3, 300), 40), seed))
+  with_files(() => check_herd(draw(seed, each(3, 300), 60), seed))
 }

@@ -14,8 +14,36 @@ spec fn Farm.awaits_calving(self, cow: Name, given: Moment, period: Period, at: 
   }
 }
 
+// A dose withholds her milk for as long as any of its periods does.
+spec fn Farm.dose_withholds(
+  self,
+  cow: Name,
+  medicine: Name,
+  vet: Period?,
+  given: Time,
+  at: Moment,
+) -> Bool {
+  opaque
+  is_within(given, @periods.get(:dose(medicine)), at)
+    or (@periods.get(:calving(medicine)) is some(second)
+      and @awaits_calving(cow, given, second, at))
+    or (vet is not none and is_within(given, vet, at))
+}
+
 // The id of her calving, for a dose that was given then: the first by time, and then by id.
 spec fn Farm.calving_id(self, cow: Name, given: Moment) -> Name? {
+  opaque
+
+  claim if result is some(id) {
+    @entries.get(id) is some(entry) and calves_after(entry, cow, given)
+  }
+
+  claim every other, entry in @entries {
+    if calves_after(entry, cow, given) {
+      result is some(id) and (@entries[id].at, id) <= (entry.at, other)
+    }
+  }
+
   @entries.keys()
     .filter(id => calves_after(@entries[id], cow, given))
     .min_by(id => (@entries[id].at, id))
@@ -34,6 +62,13 @@ spec fn Farm.label_ending(self, cow: Name, medicine: Name, given: Time) -> Endin
 
 // The vet's period sets the end only if the label gives one, and that's earlier.
 spec fn Farm.right_ending(self, cow: Name, medicine: Name, vet: Period?, given: Time) -> Ending {
+  opaque
+
+  claim every at: Moment {
+    @dose_withholds(cow, medicine, vet, given, at)
+      == (given <= at and not (result is :at(end, _) and end <= at))
+  }
+
   by_label = @label_ending(cow, medicine, given)
   if by_label is :at(end, _) and vet is some(period) and given + period > end {
     :at(given + period, :vet)
@@ -56,13 +91,64 @@ fn calving_of(id: Name, entry: Entry) -> Calving? {
 // Each cow's calvings, so that a dose needn't search the whole journal for hers.
 type Calvings = Map<Name, List<Calving>>
 
+spec fn Farm.is_calving(self, calving: Calving) -> Bool {
+  @entries.get(calving.id) is some(entry) and calving_of(calving.id, entry) == calving
+}
+
+spec fn Farm.is_index(self, calvings: Calvings) -> Bool {
+  opaque
+  every cow: Name {
+    every calving: Calving {
+      (calvings.get(cow) is some(hers) and hers.has(calving))
+        == (@is_calving(calving) and calving.cow == cow)
+    }
+  }
+}
+
 fn Farm.calvings(self) -> Calvings {
-  @entries.filter_map(calving_of).group_by(calving => calving.cow)
+  claim @is_index(result)
+
+  all = @entries.filter_map(calving_of)
+  prove every calving: Calving { all.has(calving) == @is_calving(calving) }
+  all.group_by(calving => calving.cow)
 }
 
 fn first_calving(calvings: Calvings, cow: Name, given: Time) -> Calving? {
+  claim if result is some(first) {
+    calvings.get(cow) is some(hers) and hers.has(first) and given < first.at
+  }
+
+  claim if calvings.get(cow) is some(hers) {
+    every other in hers {
+      if given < other.at {
+        result is some(first) and (first.at, first.id) <= (other.at, other.id)
+      }
+    }
+  }
+
   hers = try calvings.get(cow)
   hers.filter(calving => given < calving.at).min_by(calving => (calving.at, calving.id))
+}
+
+// Searching her own calvings finds the one that a search of the whole journal would.
+proof fn finds_her_calving(farm: Farm, calvings: Calvings, cow: Name, given: Time) {
+  require farm.is_index(calvings)
+  claim if first_calving(calvings, cow, given) is some(first) {
+    farm.calving_id(cow, given) == first.id and farm.is_calving(first)
+  } else {
+    farm.calving_id(cow, given) is none
+  }
+
+  prove if first_calving(calvings, cow, given) is some(first) {
+    farm.is_calving(first) and calves_after(farm.entries[first.id], cow, given)
+  }
+
+  prove if farm.calving_id(cow, given) is some(id) {
+    calving_of(id, farm.entries[id]) is some(calving)
+      and farm.is_calving(calving)
+      and calvings.get(cow) is some(hers)
+      and hers.has(calving)
+  }
 }
 
 fn Farm.dose_ending(
@@ -73,6 +159,10 @@ fn Farm.dose_ending(
   given: Time,
   calvings: Calvings,
 ) -> Ending {
+  proved require @is_index(calvings)
+  claim result == @right_ending(cow, medicine, vet, given)
+
+  proof finds_her_calving(self, calvings, cow, given)
   first = @periods.get(:dose(medicine)) else return :period_unknown
   var ending = ending_after(given, first)
   if @periods.get(:calving(medicine)) is some(second) {

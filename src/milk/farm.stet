@@ -118,11 +118,8 @@ pub fn Farm.cancel(edit self, id: Name) fails Refusal {
 // Whether this entry keeps the cow's milk out of the tank at that moment.
 pub spec fn Farm.withholds(self, entry: Entry, cow: Name, at: Moment) -> Bool {
   match entry.event {
-    :dose(dosed, medicine, vet) => dosed == cow
-      and (is_within(entry.at, @periods.get(:dose(medicine)), at)
-        or (vet is not none and is_within(entry.at, vet, at))
-        or (@periods.get(:calving(medicine)) is some(second)
-          and @awaits_calving(cow, entry.at, second, at)))
+    :dose(dosed, medicine, vet) =>
+      dosed == cow and @dose_withholds(cow, medicine, vet, entry.at, at)
     :birth(mother) => mother == cow and is_within(entry.at, @periods.get(:birth), at)
     :waiver(_) | :milking(_) | :collection => false
   }
@@ -238,13 +235,36 @@ proof fn holds_match_entries(farm: Farm, cow: Name, hers: [Hold]) {
   require every hold: Hold { hers.has(hold) == (farm.has_hold(hold) and hold.cow == cow) }
   claim every at: Moment { is_held(hers, at) == farm.is_withheld(cow, at) }
 
-  prove every id, entry in farm.entries {
-    every at: Moment {
-      if farm.withholds(entry, cow, at) {
-        farm.hold_of(id, entry, farm.calvings()) is some(hold)
-          and hers.has(hold)
-          and hold.covers(at)
+  proof entries_have_holds(farm)
+}
+
+// Each dose and birth has a hold, which covers just the moments at which it withholds her milk.
+proof fn entries_have_holds(farm: Farm) {
+  claim every hold: Hold {
+    if farm.has_hold(hold) {
+      every cow: Name {
+        every at: Moment {
+          farm.withholds(farm.entries[hold.entry], cow, at) == (hold.cow == cow and hold.covers(at))
+        }
       }
+    }
+  }
+
+  claim every id, entry in farm.entries {
+    if entry.event is :dose(_, _, _) | :birth(_) {
+      any hold: Hold { farm.has_hold(hold) and hold.entry == id }
+    }
+  }
+
+  prove every id, entry in farm.entries {
+    if entry.event is :dose(cow, medicine, vet) {
+      ending = farm.right_ending(cow, medicine, vet, entry.at)
+      farm.has_hold(Hold { entry: id, cow, cause: :dose(medicine), start: entry.at, ending })
+    } else if entry.event is :birth(cow) {
+      ending = ending_after(entry.at, farm.periods.get(:birth))
+      farm.has_hold(Hold { entry: id, cow, cause: :birth, start: entry.at, ending })
+    } else {
+      true
     }
   }
 }
@@ -306,10 +326,24 @@ fn Farm.holds(self) -> List<Hold> {
   claim every hold: Hold { result.has(hold) == @has_hold(hold) }
 
   calvings = @calvings()
-  @entries.filter_map((id, entry) => @hold_of(id, entry, calvings))
+  var holds = List<Hold>()
+  for id, entry in @entries {
+    invariant every hold: Hold {
+      holds.has(hold) == (@has_hold(hold) and not _rest.has(hold.entry))
+    }
+
+    if @hold_of(id, entry, calvings) is some(hold) { holds.push(hold) }
+  }
+
+  holds
 }
 
 fn Farm.hold_of(self, id: Name, entry: Entry, calvings: Calvings) -> Hold? {
+  proved require @is_index(calvings)
+  claim if @entries.get(id) == entry {
+    every hold: Hold { (result == hold) == (@has_hold(hold) and hold.entry == id) }
+  }
+
   (cow, cause, ending) = match entry.event {
     :dose(cow, medicine, vet) =>
       (cow, Cause.dose(medicine), @dose_ending(cow, medicine, vet, entry.at, calvings))

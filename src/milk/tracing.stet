@@ -94,6 +94,7 @@ pub fn Farm.trace(self) -> Trace {
   }
 
   holds = without_repeats(@holds())
+  proof entries_have_holds(self)
 
   prove every hold in holds {
     every id: Name { @affects_by(hold, id) == @affects(@entries[hold.entry], id) }
@@ -174,6 +175,7 @@ pub fn Farm.trace_entry(self, source: Name) -> Trace fails Refusal {
 
   entry = @entries.get(source) else fail :no_such_entry(source)
   hold = @hold_of(source, entry, @calvings()) else fail :not_dose_or_birth(source)
+  proof entries_have_holds(self)
   @trace_holds([hold])
 }
 

@@ -173,3 +173,35 @@ fn Farm.dose_ending(
   if vet is some(period) { ending.extend_to(given + period, :vet) }
   ending
 }
+
+// Giving a dose a vet's period shortens no hold, and gives no end to one that had none.
+pub proof fn vet_never_shortens(before: Farm, after: Farm, id: Name, vet: Period) {
+  require changes_only(id, before, after)
+  require before.entries.get(id) is some(was)
+    and was.event is :dose(cow, medicine, none)
+    and after.entries.get(id) == Entry { at: was.at, event: :dose(cow, medicine, vet) }
+
+  claim every was: Hold {
+    every now: Hold {
+      if before.has_hold(was) and after.has_hold(now) and now.entry == was.entry {
+        every at: Moment {
+          if was.covers(at) { now.covers(at) }
+        }
+      }
+    }
+  }
+}
+
+// Recording or canceling a waiver changes no hold but those of her earlier dry-cow doses.
+pub proof fn waiver_spares_other_holds(without: Farm, waived: Farm, id: Name, cow: Name, at: Time) {
+  require changes_only(id, without, waived), not without.entries.has(id)
+  require waived.entries.get(id) == Entry { at, event: :waiver(cow) }
+
+  claim every hold: Hold {
+    waived.has_hold(hold) == without.has_hold(hold)
+      or (hold.cow == cow
+        and hold.start < at
+        and hold.cause is :dose(medicine)
+        and waived.periods.has(:calving(medicine)))
+  }
+}

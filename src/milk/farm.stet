@@ -175,6 +175,25 @@ pub spec fn Farm.explains(self, status: Status, cow: Name, at: Moment) -> Bool {
   }
 }
 
+// Whether a later birth or waiver of hers is entered, and both of the dry-cow dose's periods have
+// passed by then. This is in the farmer's words, and shares nothing with `withholds`.
+spec fn Farm.has_run_its_course(
+  self,
+  cow: Name,
+  medicine: Name,
+  given: Moment,
+  at: Moment,
+) -> Bool {
+  @periods.get(:dose(medicine)) is some(first)
+    and @periods.get(:calving(medicine)) is some(second)
+    and given.micros() + first.micros() <= at.micros()
+    and any _, later in @entries {
+      (later.event == :birth(cow) or later.event == :waiver(cow))
+        and given < later.at
+        and later.at.micros() + second.micros() <= at.micros()
+    }
+}
+
 // Says whether the cow's milk may enter the tank at that time, and if not, when it may and why.
 pub fn Farm.status(self, cow: Name, at: Time) -> Status {
   claim @is_status(result, cow, at)
@@ -187,6 +206,21 @@ pub fn Farm.status(self, cow: Name, at: Time) -> Status {
         and entry.at <= at
         and not @periods.has(:dose(medicine)) {
       result is :held(held) and held.until() is none
+    }
+  }
+
+  // She's never called clear, now or later, before a dry-cow dose has run its course.
+  claim every _, entry in @entries {
+    if entry.event is :dose(dosed, medicine, _)
+        and dosed == cow
+        and entry.at <= at
+        and @periods.has(:calving(medicine)) {
+      match result {
+        :clear(_) => @has_run_its_course(cow, medicine, entry.at, at)
+        :held(held) => if held.until() is some(end) {
+          @has_run_its_course(cow, medicine, entry.at, end)
+        }
+      }
     }
   }
 

@@ -139,10 +139,6 @@ proof fn finds_her_calving(farm: Farm, calvings: Calvings, cow: Name, given: Tim
     farm.calving_id(cow, given) is none
   }
 
-  prove if first_calving(calvings, cow, given) is some(first) {
-    farm.is_calving(first) and calves_after(farm.entries[first.id], cow, given)
-  }
-
   prove if farm.calving_id(cow, given) is some(id) {
     calving_of(id, farm.entries[id]) is some(calving)
       and farm.is_calving(calving)

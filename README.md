@@ -13,7 +13,7 @@ collections carried milk that should have been withheld. A small command drives 
       daisy in milking m3 at 2027-01-05T06:00:00Z, held by dose d2 (penicillin) until 2027-01-05T07:00:00Z
 
 Without `--entry`, it traces every dose and birth. Milk that no truck has taken yet is listed last,
-under `STILL IN THE TANK`. While a medicine's period is unknown, only a cow's first dose of it is
+under `STILL IN THE TANK`. Of a cow's doses of one medicine that have no end, only the first is
 listed, since that holds all her later milk. The same goes for births.
 
     tmp/main status example/periods.txt example/journal.txt --at 2027-01-05T06:00:00Z
@@ -37,12 +37,15 @@ other line that can't be understood stops the command, with no answer.
 |-|-|-|
 | periods | `birth PERIOD` | The hold after giving birth |
 | periods | `medicine NAME PERIOD` | The hold after a dose of it |
+| periods | `medicine NAME PERIOD calving PERIOD` | A dry-cow medicine: after the dose, and after her calving |
 | periods | `herd COW...` | These cows are in the herd, or once were |
 | journal | `dose ID TIME COW MEDICINE` | TIME is when it was given |
+| journal | `dose ID TIME COW MEDICINE vet PERIOD` | With a vet's period for this dose |
 | journal | `birth ID TIME COW` | |
+| journal | `waiver ID TIME COW` | The vet ended the wait for her calving |
 | journal | `milking ID TIME COW...` | These cows' milk went into the tank |
 | journal | `collection ID TIME` | A truck emptied the tank |
-| journal | `correct`, then one of those four | Replaces the earlier entry with that ID, which has to be of the same kind |
+| journal | `correct`, then one of those entries | Replaces the earlier entry with that ID, which has to be of the same kind |
 | journal | `cancel ID` | Removes the earlier entry with that ID |
 
 A PERIOD is hours or days, as in `96h`, `4d`, `1d12h` or `4.5d`, or else `0`. A dot is always a
@@ -52,12 +55,28 @@ in either case. Entries needn't be in order of time, so you only ever add to the
 keeps the history of each correction. To change an entry's kind, cancel it and enter it again. A
 correction to another kind is a bad line, so it has to be mended where it stands.
 
+### Dry cows, waivers and a vet's period
+With `medicine cepravin 58d calving 96h`, a dose holds without a break until 58 days after it was
+given or 96 hours after her calving, whichever is later. Her calving is her earliest birth or waiver
+that's later than the dose. With none, she's held `until her calving is entered`. A birth keeps its
+own hold. A waiver is for a cow who was tubed by mistake or isn't in calf, and holds nothing itself.
+
+A dose that ends in `vet 7d` holds for at least that long. It never holds for less than it would
+have, and if it had no end, it still has none. The brackets say what set a dose's end, and of a tie,
+the first of these:
+
+| Answer | The end was set by |
+|-|-|
+| `dose d1 (cepravin)` | The medicine's first or only period, or there's no end |
+| `dose d1 (cepravin, after birth b1)`, or `after waiver w1` | The second period, after that calving |
+| `dose d1 (cepravin, vet's period)` | The vet's period |
+
 ### Catching slips
 The `herd` lines, however many there are, together list the herd. Keep cows that were sold on it. A
 name that's listed twice is a bad line. With no list, cows' names aren't checked against one. With a
-list, every cow in a dose, birth or milking has to be on it, once all corrections and cancellations
-are applied. Otherwise both commands give no answer, and exit with 1. Standard error has a line for
-each such cow, with her earliest entry:
+list, every cow in a dose, birth, waiver or milking has to be on it, once all corrections and
+cancellations are applied. Otherwise both commands give no answer, and exit with 1. Standard error
+has a line for each such cow, with her earliest entry:
 
     milk: dasy isn't in the herd, but milking m1 names her
 
@@ -70,9 +89,12 @@ Both commands also warn of each entry that's dated more than 7 days after the cl
 Milk that's timed at the very moment of a collection goes with that collection alone. So milk that's
 poured just after a truck needs a later time, or the wrong truck is named.
 
+If a cow with a waiver calves after all, the waiver is still her calving, since it came first. Cancel
+it to have the second period run from the birth.
+
 Nothing catches:
-- A file that's cut short, if what's left can be read, as when `1d12h` becomes `1d`. An entry that's
-  added to the end of an unfinished comment is lost too.
+- A file that's cut short, if what's left can be read, as when `1d12h` becomes `1d`, or a line loses
+  its `calving` or `vet` part. An entry that's added to the end of an unfinished comment is lost too.
 - A slip that spells another real cow, or the id of another entry, as in `correct dose d2` for `d1`,
   or `cancel c1` for `d1`.
 - A wrong date that isn't far ahead, which is any that's in the past or within the next 7 days.
@@ -105,6 +127,11 @@ fn main() {
 }
 ```
 
+A dose's third field is the vet's period, or none, and a waiver is the event `:waiver(cow)`. For a
+dry-cow medicine, set both `:dose(medicine)` and `:calving(medicine)`. One with no `:calving` period
+is an ordinary medicine. Each hold's `ending` is `:at(end, set_by)`, where `set_by` is `:period`,
+`:birth(id)`, `:waiver(id)` or `:vet`, or else it's `:period_unknown` or `:calving_awaited`.
+
 A `Farm` also has `correct`, `cancel`, `trace`, `herd_status`, `cows` and `never_milked`. To save one,
 save its `periods` and `entries`, and give them to a new one in any order.
 
@@ -117,6 +144,13 @@ Proved of the library, for any entries and periods:
 - A cow is called held exactly when one of her doses or births withholds her milk, counting from
   when it happened. The time given for her is the first at which none does.
 - After a dose with no known period, she's held, with no end.
+- After a dry-cow dose, she isn't called clear, now or at the time given, until a later birth or
+  waiver of hers is entered and both periods have passed. Every truck that took her milk before then
+  is named.
+- Each hold in an answer has the right end and says what set it, or why it has none, with ties as
+  NOTES.md says.
+- Giving a dose a vet's period shortens no hold. Recording or canceling a waiver changes no hold but
+  those of her earlier dry-cow doses.
 - The holds listed for her are all of her own that cover some of her wait, and no others, in order
   of their starts. The reason given is the one of them that ends last. For a clear cow, it's the
   last of her own to have ended. Ties go as NOTES.md says.
@@ -125,13 +159,13 @@ Proved of the library, for any entries and periods:
 - A trace names every collection that carried withheld milk, once, and no other. Under each are just
   the cows, milkings and holds whose milk it carried. Withheld milk that no truck has taken, and no
   other, is listed as still in the tank. It's all in order of time. That goes for the whole farm and
-  for a single dose or birth. The only holds that the whole farm's trace leaves out are a cow's
-  later ones for the same unknown period.
+  for a single dose or birth. The only holds that the whole farm's trace leaves out are those with
+  no end, where the cow has an earlier one with no end for the same medicine, or for a birth.
 - Recording, correcting or canceling changes that one entry, and a refusal changes nothing. Setting
   a period changes that one period.
 - A correction is accepted just when there's an entry with its id, and of its kind. Nothing but
   canceling removes an entry, and nothing changes an entry's kind.
-- `never_milked` has just the cows with a dose or a birth who are in no milking.
+- `never_milked` has just the cows with a dose, a birth or a waiver who are in no milking.
 - `unlisted` has just the cows that an entry names and the herd lacks, once each and in order of
   names. The entry given for each is her earliest, and of a tie, the one with the first id.
 - `future_entries` has just the entries that are more than 7 days ahead, once each, in order of time
@@ -151,8 +185,8 @@ Only tested:
 - The rest of reading the files, and all that the command prints, including its warnings and that
   they change no answer. Whole files are drawn at random, for herds of up to 300, and every line of
   the answers is compared with an hour-by-hour model. Ten years of a 1,000-cow herd takes a few
-  seconds, and under 1 GB. If a missing period holds all of that milk, the whole farm's trace has 7
-  million lines, and needs about 4.5 GB.
+  seconds, and under 1 GB, also with each cow tubed yearly. If a missing period holds all of that
+  milk, the whole farm's trace has 7 million lines, and needs about 5 GB.
 
 Checked at run time: that a time is in the years 0 to 9999, and a period from 0 to 10,000 years. The
 command refuses one that isn't. In your own program, passing one panics before the library is called,

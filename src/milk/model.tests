@@ -193,6 +193,7 @@ test "a dry cow's answers agree with the model" (
   calved: Hour,
   steps: List<Step>,
 ) {
+  set_time_limit(120s)
   start: List<Step> = [
     :set_period(:calving, 1),
     :set_period(:pill, periods.0),

@@ -46,6 +46,8 @@ pub spec fn is_within(start: Moment, period: Period?, at: Moment) -> Bool {
 
 // Returns the first moment after the hold, or none if it has no end.
 pub fn Hold.end(self) -> Moment? {
+  claim if @ending is :at(end, _) { result == end } else { result is none }
+
   if @ending is :at(end, _) { end } else { none }
 }
 

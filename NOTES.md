@@ -1,7 +1,10 @@
 # Notes
 
 ## Open questions
-None.
+- A dose or a birth that's already entered can begin after the time on her HELD line, and cover the
+  next milking. Naming that milking would break rule 1, so the first one that no hold covers is
+  named, or none if a hold with no end leaves none. The status doesn't list that later hold, since
+  its other lines mustn't change. Should it say why she goes back in late?
 
 ## What must always hold
 1. A cow is never called clear while a dose or a birth still holds her milk, and never held when
@@ -20,6 +23,9 @@ None.
 11. A dry-cow dose holds her milk until a later birth or waiver of hers is entered and both periods
     have passed, and every collection that carried that milk is named.
 12. A vet's period never shortens a hold, and a waiver affects only her earlier dry-cow doses.
+13. The milking that's named is at one of my milking times, and never earlier than the time on her
+    HELD line. By rule 1, it's never one at which a dose or a birth holds her milk.
+14. Milking times change no trace, and no other line of the status.
 
 ## Other rules
 - A hold covers the very moment of the dose or the birth, and nothing earlier. Milk taken at the
@@ -42,6 +48,9 @@ None.
 - If a later dose or birth is already entered and leaves no gap, it's part of the wait.
 - Of holds that end together, the reason given is the one that began first, and then the first id.
   All holds with no end count as ending together.
+- A held cow goes back in at the first milking time at which she's clear, which may be the very
+  moment that her hold ends. If that milking's date by the farm's clock is outside the years 0 to
+  9999, her line says `after the year 9999` or `before the year 0` in place of the date.
 - A milking has one time, which is when its milk entered the tank. A milking during a hold is
   accepted, since it happened, and shows up in the trace.
 - A collection empties the tank completely. Two at the same moment share it, so both are named.
@@ -56,6 +65,7 @@ None.
 - Lines end in LF or CR LF. A lone CR is refused, and so is any other kind of line break inside a
   line, since it could hide an entry. A file needn't end in a line break.
 - The periods file may have only one line for each medicine, and one for births.
+- The offset on the `milkings` line can have any form that it can in the journal, such as `+0100`.
 - The library calls a cow with no holds clear, but the command refuses to answer for one that no
   entry names, and leaves her out of the status, even if she's on the herd list.
 - The command warns of a cow who has a dose, a birth or a waiver but is in no milking, since her

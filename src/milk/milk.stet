@@ -10,6 +10,7 @@ import ./entries
 import ./farm
 import ./holds
 import ./names
+import ./schedule
 import ./status
 import ./tank
 
@@ -22,11 +23,13 @@ pub type PeriodKey = holds.PeriodKey
 pub type Entry = entries.Entry
 pub type Event = entries.Event
 pub type Kind = entries.Kind
+pub type Schedule = schedule.Schedule
 
 // What it answers.
 pub type Refusal = farm.Refusal
 pub type Status = status.Status
 pub type Withholding = status.Withholding
+pub type ScheduledMilking = schedule.ScheduledMilking
 pub type Hold = holds.Hold
 pub type Cause = holds.Cause
 pub type Ending = holds.Ending

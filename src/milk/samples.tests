@@ -1,7 +1,9 @@
-// Short ways for tests to write times, holds and entries.
+// Short ways for tests to write times, holds, entries and schedules.
+import time
 import ./entries { Entry }
 import ./holds { Hold, Period, Time, ending_after }
 import ./names { Name }
+import ./schedule { Schedule }
 
 // Returns the time that's this many hours after the start of 2027.
 pub fn hour(count: Int) -> Time { Moment.from_seconds(1_798_761_600 + count * 3600) }
@@ -33,3 +35,11 @@ pub fn milking(at: Int, cows: Str) -> Entry {
 }
 
 pub fn collection(at: Int) -> Entry { Entry { at: hour(at), event: :collection } }
+
+// `times` has the milking times, with spaces between.
+pub fn daily(times: Str, offset: time.Offset = 0) -> Schedule {
+  Schedule {
+    times: times.words().map(word => time.TimeOfDay.parse(word) else panic("that's a time")),
+    offset,
+  }
+}

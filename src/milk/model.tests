@@ -4,7 +4,7 @@ import ./entries { Entry }
 import ./farm { Farm }
 import ./holds { PeriodKey }
 import ./names { Name }
-import ./samples { birth, collection, dose, hour, hours, milking, waiver }
+import ./samples { birth, collection, daily, dose, hour, hours, milking, waiver }
 import ./tank { Breach, Trace }
 
 // The world is small, so that entries often overlap and tie.
@@ -162,6 +162,14 @@ fn check_traces(farm: Farm, model: Model) {
   }
 }
 
+fn Model.first_clear_milking(self, cow: Cow, now: Int) -> Int? {
+  for at in now..never_hour + 3 {
+    if at % 3 == 0 and @holding(cow, at).is_empty() { return at }
+  }
+
+  none
+}
+
 fn check_status(farm: Farm, model: Model, cow: Cow, now: Hour) {
   var clear_at = Int(now)
   while clear_at < never_hour and model.holding(cow, clear_at).size > 0 { clear_at += 1 }
@@ -171,6 +179,10 @@ fn check_status(farm: Farm, model: Model, cow: Cow, now: Hour) {
     :held(held) => {
       expect held.until() == if clear_at == never_hour { none } else { hour(clear_at) }
       expect model.holding(cow, clear_at - 1).has(held.deciding.entry.key)
+
+      // She's milked every third hour, so that a later hold often covers the next milking.
+      back_in = held.back_in(daily("00:00 03:00 06:00 09:00 12:00 15:00 18:00 21:00"))
+      expect back_in?.at == model.first_clear_milking(cow, now).map(hour)
     }
   }
 }

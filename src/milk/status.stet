@@ -1,6 +1,7 @@
 // Works out from one cow's holds whether she's clear, when she will be, and why.
 
 import ./holds { Hold, Time }
+import ./schedule { Schedule, ScheduledMilking }
 
 pub type Status =
   | clear(last: Hold?)  // The hold that ended last, if any has.
@@ -11,10 +12,23 @@ pub data Withholding {
   deciding: Hold,
   // Every hold that applies between now and then, in order of their starts.
   holds: List<Hold>,
+  // Her holds that begin after then, in the same order. One may keep her out of the next milking.
+  later: List<Hold>,
 }
 
 // Returns the first moment at which the cow is clear, or none if her wait has no end.
 pub fn Withholding.until(self) -> Moment? { @deciding.end() }
+
+// Returns the milking at which the cow goes back in, which is the first at which she's clear.
+// Returns none if a hold with no end leaves no such milking.
+pub fn Withholding.back_in(self, schedule: Schedule) -> ScheduledMilking? {
+  var milking = try schedule.first_from(try @until())
+  for hold in @later {
+    if hold.covers(milking.at) { milking = try schedule.first_from(try hold.end()) }
+  }
+
+  milking
+}
 
 pub spec fn is_held(holds: [Hold], at: Moment) -> Bool {
   any hold in holds { hold.covers(at) }
@@ -87,7 +101,11 @@ pub fn status_of(holds: [Hold], at: Time) -> Status {
   // The id breaks ties, so that the reason doesn't depend on the order of entry.
   ordered = holds.sorted_by(hold => (hold.start, hold.entry))
   deciding = deciding_hold(ordered, at) else return :clear(last_ended(ordered, at))
-  :held(Withholding { deciding, holds: ordered.filter(hold => applies(hold, at, deciding.end())) })
+  :held(Withholding {
+    deciding,
+    holds: ordered.filter(hold => applies(hold, at, deciding.end())),
+    later: ordered.filter(hold => deciding.end() is some(end) and end < hold.start),
+  })
 }
 
 // Follows the holds that overlap or touch from `at` on, and returns the one that ends last. That

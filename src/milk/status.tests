@@ -1,6 +1,8 @@
-import ./samples { hold, hour }
+import ./samples { daily, hold, hour }
 
-fn held(deciding: Hold, holds: [Hold]) -> Status { :held(Withholding { deciding, holds }) }
+fn held(deciding: Hold, holds: [Hold], later: [Hold] = []) -> Status {
+  :held(Withholding { deciding, holds, later })
+}
 
 test "a cow with no holds is clear" { expect status_of([], hour(0)) == :clear(none) }
 
@@ -16,7 +18,7 @@ test "a later dose extends the wait if it leaves no gap" {
   first = hold("first", 0, 10)
   touching = hold("touching", 10, 10)
   apart = hold("apart", 21, 10)
-  expect status_of([apart, touching, first], hour(5)) == held(touching, [first, touching])
+  expect status_of([apart, touching, first], hour(5)) == held(touching, [first, touching], [apart])
   expect status_of([apart, touching, first], hour(20)) == :clear(touching)
 }
 
@@ -44,6 +46,31 @@ test "of holds that end together, the reason is the one that began first" {
   late = hold("a", 4, 6)
   expect status_of([late, early], hour(5)) == held(early, [early, late])
   expect status_of([late, early], hour(10)) == :clear(early)
+}
+
+// Returns when a cow who's held at hour 0 goes back in, with milkings at hours 6, 18, 30 and so on.
+fn back_in_at(holds: [Hold]) -> Moment? {
+  :held(withholding) = status_of(holds, hour(0)) else panic("she's held")
+  withholding.back_in(daily("06:00 18:00"))?.at
+}
+
+test "she goes back in at the first milking from the end of her wait, if it has one" {
+  expect back_in_at([hold("d1", 0, each(7, 18))]) == hour(18)
+  expect back_in_at([hold("d1", 0, 5), hold("d2", 5, 14)]) == hour(30)
+  expect back_in_at([hold("d1", 0, none)]) is none
+}
+
+test "she doesn't go back in at a milking that a later hold covers" {
+  first = hold("d1", 0, 8)
+  expect back_in_at([first, hold("d2", each(9, 18), 12)]) == hour(30)
+  expect back_in_at([hold("d3", 25, 10), hold("d2", 10, 10), first]) == hour(42)
+  expect back_in_at([first, hold("d2", each(9, 18), none)]) is none
+}
+
+test "a later hold that misses her milking doesn't move it" {
+  (start, period) = each((9, 9), (18, 0), (19, 100))
+  expect back_in_at([hold("d1", 0, 8), hold("d2", start, period)]) == hour(18)
+  expect back_in_at([hold("d1", 0, 8), hold("d2", 19, none)]) == hour(18)
 }
 
 type Hour = Int where 0 <= it <= 12

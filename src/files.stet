@@ -4,17 +4,24 @@
 
 import time
 import unicode
-import ./milk/milk { Entry, Event, Farm, Name, Period, PeriodKey, Refusal, Time }
+import ./milk/milk { Entry, Event, Farm, Name, Period, PeriodKey, Refusal, Schedule, Time }
 
 pub data BadLine { number: Int, message: Text }
+
+// What the periods file gives besides periods. Each is none if the file has no line for it.
+pub data Setup { herd: Set<Name>?, schedule: Schedule? }
 
 type Problem =
   | expected(layout: Text)
   | bad_name(Text)
   | bad_time(Text)
   | bad_period(Text)
+  | bad_milking_time(Text)
+  | bad_offset(Text)
   | repeated_period
   | repeated_cow(Name)
+  | repeated_schedule
+  | repeated_milking_time(Text)
   | stray_line_break
 
 Problem is Shown {
@@ -24,16 +31,20 @@ Problem is Shown {
       :bad_name(word) => "'{word}' isn't a name, which has only letters, digits and - _ . /"
       :bad_time(word) => "'{word}' isn't a time such as 2027-01-06T05:30:00+01:00"
       :bad_period(word) => "'{word}' isn't a period such as 96h or 4d, of 0 to 10,000 years"
+      :bad_milking_time(word) => "'{word}' isn't a time of day from 00:00 to 23:59"
+      :bad_offset(word) => "'{word}' isn't an offset from UTC such as +01:00 or Z"
       :repeated_period => "an earlier line already gives this period"
       :repeated_cow(cow) => "{cow} is already in the herd"
+      :repeated_schedule => "an earlier line already gives the milking times"
+      :repeated_milking_time(word) => "{word} is already a milking time"
       :stray_line_break => "lines have to end in LF or CR LF"
     }
   }
 }
 
-// Gives the farm its periods, and returns the herd, or none if the file doesn't list one.
-pub fn read_periods(text: Str, edit farm: Farm) -> Set<Name>? fails BadLine {
-  var herd = Set<Name>()
+// Gives the farm its periods, and returns the rest of what the file says.
+pub fn read_periods(text: Str, edit farm: Farm) -> Setup fails BadLine {
+  var herd = Set<Name>(), schedule: Schedule? = none
   each_line(text, words => match words {
     ["birth", period] => add_period(edit farm, :birth, period)
     ["medicine", medicine, period] => add_period(edit farm, :dose(parse_name(medicine)), period)
@@ -44,10 +55,16 @@ pub fn read_periods(text: Str, edit farm: Farm) -> Set<Name>? fails BadLine {
     ["medicine", _, _, "calving", ..] =>
       fail Problem.expected("'medicine NAME PERIOD calving PERIOD'")
     ["herd", _, ..] => add_cows(edit herd, words[1..])
-    else => fail Problem.expected("'birth PERIOD' or 'medicine NAME PERIOD' or 'herd COW...'")
+    ["milkings", ..] => {
+      if schedule is not none { fail Problem.repeated_schedule }
+      schedule = parse_schedule(words[1..])
+    }
+    else => fail Problem.expected(
+      "'birth PERIOD' or 'medicine NAME PERIOD' or 'herd COW...' or 'milkings HH:MM... OFFSET'"
+    )
   })
 
-  if herd.is_empty() { none } else { herd }
+  Setup { herd: if herd.is_empty() { none } else { herd }, schedule }
 }
 
 fn add_period(edit farm: Farm, key: PeriodKey, period: Str) {
@@ -62,6 +79,36 @@ fn add_cows(edit herd: Set<Name>, words: [Str]) {
     cow = parse_name(word)
     if not herd.add(cow) { fail Problem.repeated_cow(cow) }
   }
+}
+
+fn parse_schedule(words: [Str]) -> Schedule {
+  if words.size < 2 { fail Problem.expected("'milkings HH:MM... OFFSET'") }
+
+  var times = List<time.TimeOfDay>()
+  for word in words[..words.size - 1] {
+    milking_time = parse_milking_time(word)
+    if times.has(milking_time) { fail Problem.repeated_milking_time(word) }
+    times.push(milking_time)
+  }
+
+  Schedule { times, offset: parse_offset(words[words.size - 1]) }
+}
+
+fn parse_milking_time(word: Str) -> time.TimeOfDay {
+  // The parser would accept seconds too.
+  if word.size != "HH:MM".size { fail Problem.bad_milking_time(word) }
+  time.TimeOfDay.parse(word) else fail Problem.bad_milking_time(word)
+}
+
+// Reads the word as the end of a time, so that it has just the forms that the journal allows.
+fn parse_offset(word: Str) -> time.Offset {
+  // The seconds already have a fraction, but a digit would pass for more of it.
+  if word[0].is_digit() { fail Problem.bad_offset(word) }
+  (_, offset) = time.Timestamp.parse_zoned("2000-01-01T00:00:00.0{word}") catch _ {
+    fail Problem.bad_offset(word)
+  }
+
+  offset
 }
 
 pub fn read_journal(text: Str, edit farm: Farm) fails BadLine {

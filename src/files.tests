@@ -1,5 +1,5 @@
 import ./drawn { LineCount, draw }
-import ./milk/samples { birth, collection, dose, hours, milking, waiver }
+import ./milk/samples { birth, collection, daily, dose, hours, milking, waiver }
 
 fn periods(text: Str) -> Map<PeriodKey, Period> {
   var farm = Farm()
@@ -9,7 +9,12 @@ fn periods(text: Str) -> Map<PeriodKey, Period> {
 
 fn herd_in(text: Str) -> Set<Name>? {
   var farm = Farm()
-  read_periods(text, edit farm)
+  read_periods(text, edit farm).herd
+}
+
+fn schedule_in(text: Str) -> Schedule? {
+  var farm = Farm()
+  read_periods(text, edit farm).schedule
 }
 
 fn journal(text: Str) -> Map<Name, Entry> {
@@ -94,7 +99,10 @@ test "the herd is all of its lines together" {
 
 test "a herd's line needs a cow, and no cow can be listed twice" {
   (line, message) = each(
-    ("herd", "expected 'birth PERIOD' or 'medicine NAME PERIOD' or 'herd COW...'"),
+    (
+      "herd",
+      "expected 'birth PERIOD' or 'medicine NAME PERIOD' or 'herd COW...' or 'milkings HH:MM... OFFSET'",
+    ),
     ("herd bella DAISY", "daisy is already in the herd"),
     ("herd Sıla Sila", "sila is already in the herd"),
     (
@@ -103,6 +111,43 @@ test "a herd's line needs a cow, and no cow can be listed twice" {
     ),
   )
   expect herd_in("herd daisy\n{line}") fails bad and bad == BadLine { number: 2, message }
+}
+
+test "the milking times are one line, with one or more times and then the offset" {
+  expect schedule_in("birth 4d\n# milkings 05:30 Z") is none
+  expect schedule_in("milkings 05:30 Z") == daily("05:30")
+  expect schedule_in("birth 4d\nmilkings 23:59 00:00 -03:30") == daily("23:59 00:00", -210)
+}
+
+test "any other form of the milking times is refused" {
+  (rest, message) = each(
+    ("", "expected 'milkings HH:MM... OFFSET'"),
+    ("05:30", "expected 'milkings HH:MM... OFFSET'"),
+    ("+01:00", "expected 'milkings HH:MM... OFFSET'"),
+    ("+01:00 05:30", "'+01:00' isn't a time of day from 00:00 to 23:59"),
+    ("05:30 Z Z", "'Z' isn't a time of day from 00:00 to 23:59"),
+    ("05:30 16:30 05:30 Z", "05:30 is already a milking time"),
+  )
+  expect schedule_in("\nmilkings {rest}") fails bad and bad == BadLine { number: 2, message }
+}
+
+test "a milking time is just HH:MM" {
+  word = each("5:30", "05:3", "0530", "05.30", "+5:30", "24:00", "05:60", "05:30:00", "05:30Z")
+  expect schedule_in("milkings 16:30 {word} Z") fails bad
+    and bad.message == "'{word}' isn't a time of day from 00:00 to 23:59"
+}
+
+test "the offset is written as in the journal's times" {
+  (word, minutes) = each(("z", 0), ("-00:00", 0), ("+01", 60), ("-0330", -210), ("+23:59", 1439))
+  expect schedule_in("milkings 12:00 {word}") == daily("12:00", minutes)
+  expect journal("collection c1 2027-01-01T12:00:00{word}")[Name("c1")].at
+    == collection(12).at - 1m * minutes
+}
+
+test "any other offset is refused" {
+  word = each("01:00", "+1:00", "+24:00", "+01:60", "+01:00:00", "UTC", "+", "5Z", ".5Z", "é")
+  expect schedule_in("milkings 05:30 {word}") fails bad
+    and bad.message == "'{word}' isn't an offset from UTC such as +01:00 or Z"
 }
 
 test "each kind of entry is read, with any offset from UTC" {

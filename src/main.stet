@@ -33,7 +33,9 @@ type OutsideHerd { lines: List<Text> }
 
 // If the periods file lists a herd, no answer is printed while an entry names a cow outside it.
 claim before io.write_stdout(_) {
-  last files.read_periods returned herd and last load returned farm and is_all_listed(farm, herd)
+  last files.read_periods returned setup
+    and last load returned farm
+    and is_all_listed(farm, setup.herd)
 }
 
 // There's no other way to print an answer. The `cli` calls print only the help and usage.
@@ -47,7 +49,7 @@ spec fn is_all_listed(farm: Farm, herd: Set<Name>?) -> Bool {
 
 fn load(periods: cli.File, journal: cli.File) -> Farm {
   var farm = Farm()
-  herd = files.read_periods(io.read_text(periods.path()), edit farm) catch files.BadLine(bad) {
+  setup = files.read_periods(io.read_text(periods.path()), edit farm) catch files.BadLine(bad) {
     fail Mistake { message: "{periods.text()}:{bad.number}: {bad.message}" }
   }
 
@@ -55,7 +57,7 @@ fn load(periods: cli.File, journal: cli.File) -> Farm {
     fail Mistake { message: "{journal.text()}:{bad.number}: {bad.message}" }
   }
 
-  if herd is some(listed) {
+  if setup.herd is some(listed) {
     lines = farm.unlisted(listed).map(each => "milk: {report.unlisted_text(farm, each)}")
     if not lines.is_empty() { fail OutsideHerd { lines } }
   }

@@ -69,8 +69,9 @@ test "a bad file gives no answer" with scenarios {
   with_files(() => {
     write_file("bad", "\ncancel d9\n")
     expect run_command("status periods bad") == refuses(1, "bad:2: there's no entry d9")
-    expect run_command("status journal periods")
-      == refuses(1, "journal:1: expected 'birth PERIOD' or 'medicine NAME PERIOD' or 'herd COW...'")
+    layouts =
+      "'birth PERIOD' or 'medicine NAME PERIOD' or 'herd COW...' or 'milkings HH:MM... OFFSET'"
+    expect run_command("status journal periods") == refuses(1, "journal:1: expected {layouts}")
     expect run_command("status periods gone") == refuses(2, "\"gone\": no such file or folder")
     write_file("latin1", concat(["birth b1 2027-01-01T00:00:00Z zo", [0xeb]]))
     expect run_command("status periods latin1") == refuses(2, "\"latin1\": it isn't UTF-8 text")
@@ -509,6 +510,47 @@ test "a vet's period lengthens one dose, and never shortens or ends one" with sc
       dose d6 (cepravin) from 2026-10-01T07:00:00Z until her calving is entered
     """
   check_case(labels, entries, "status periods journal --at 2027-01-04T06:00:00Z", prints(expected))
+}
+
+const three_cows = """
+  dose d2 2027-01-01T07:00:00Z daisy penicillin
+  dose d1 2027-01-04T08:00:00Z clover new-spray
+  birth b1 2026-12-28T03:00:00Z bella
+  milking m1 2026-12-20T04:30:00Z bella clover daisy
+  collection c1 2026-12-20T09:00:00Z
+  """
+
+test "milking times with no offset, or on two lines, give no answer" with scenarios {
+  (periods_text, message) = each(
+    (
+      "{pen_96h}milkings 05:30 16:30\n",
+      "periods:3: '16:30' isn't an offset from UTC such as +01:00 or Z",
+    ),
+    (
+      "milkings 05:30 +01:00\n{pen_96h}milkings 16:30 +01:00\n",
+      "periods:4: an earlier line already gives the milking times",
+    ),
+  )
+  command = each("status periods journal --at 2027-01-04T12:00:00Z", "trace periods journal")
+  check_case(periods_text, three_cows, command, refuses(1, message))
+}
+
+const twice_daily = "{pen_96h}milkings 05:30 16:30 +01:00\n"
+
+test "the journal's milkings are traced at their own times" with scenarios {
+  entries = """
+    dose d2 2027-01-01T07:00:00Z daisy penicillin
+    milking m1 2027-01-05T06:10:00Z bella daisy
+    collection c1 2027-01-05T09:00:00Z
+    milking m2 2027-01-05T11:00:00Z bella daisy
+    collection c2 2027-01-05T13:00:00Z
+    """
+  expected = """
+    1 collection affected
+    collection c1 at 2027-01-05T09:00:00Z
+      daisy in milking m1 at 2027-01-05T06:10:00Z, held by dose d2 (penicillin) until 2027-01-05T07:00:00Z
+    """
+  check_case(twice_daily, entries, "trace periods journal", prints(expected))
 }
 
 // Runs every kind of question on the drawn files, and compares all that's printed with the model.

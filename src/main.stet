@@ -4,7 +4,7 @@ import io
 import system
 import time
 import ./files
-import ./milk/milk { Farm, Name, Refusal, Time }
+import ./milk/milk { Farm, Name, Refusal, Schedule, Time }
 import ./report
 
 // Tracks the withholding of milk, from a file of periods and a journal.
@@ -25,6 +25,9 @@ Command is cli.Cli
 StatusOptions is cli.Cli { at as "--at TIME", cow as "--cow NAME" }
 TraceOptions is cli.Cli { entry as "--entry ID" }
 
+// What the two files say, once they've been checked.
+type Loaded { farm: Farm, schedule: Schedule? }
+
 // A mistake in a file or in the question.
 type Mistake { message: Text }
 
@@ -34,8 +37,8 @@ type OutsideHerd { lines: List<Text> }
 // If the periods file lists a herd, no answer is printed while an entry names a cow outside it.
 claim before io.write_stdout(_) {
   last files.read_periods returned setup
-    and last load returned farm
-    and is_all_listed(farm, setup.herd)
+    and last load returned loaded
+    and is_all_listed(loaded.farm, setup.herd)
 }
 
 // There's no other way to print an answer. The `cli` calls print only the help and usage.
@@ -47,7 +50,7 @@ spec fn is_all_listed(farm: Farm, herd: Set<Name>?) -> Bool {
   }
 }
 
-fn load(periods: cli.File, journal: cli.File) -> Farm {
+fn load(periods: cli.File, journal: cli.File) -> Loaded {
   var farm = Farm()
   setup = files.read_periods(io.read_text(periods.path()), edit farm) catch files.BadLine(bad) {
     fail Mistake { message: "{periods.text()}:{bad.number}: {bad.message}" }
@@ -70,21 +73,22 @@ fn load(periods: cli.File, journal: cli.File) -> Farm {
     io.print_error("milk: warning: {report.future_text(farm, id)}")
   }
 
-  farm
+  Loaded { farm, schedule: setup.schedule }
 }
 
-fn answer_status(farm: Farm, options: StatusOptions) -> Text {
+fn answer_status(loaded: Loaded, options: StatusOptions) -> Text {
+  Loaded { farm, schedule } = loaded
   at = Time.of(options.at?.moment() else Clock.now())
     else fail Mistake { message: "the time isn't in the years 0 to 9999" }
   typed = options.cow
     else return farm.herd_status(at)
-      .map(((cow, status)) => report.status_text(cow, status))
+      .map(((cow, status)) => report.status_text(cow, status, schedule))
       .join("")
 
   // Otherwise a slip in her name would get the answer "clear".
   cow = Name(typed)
   if not farm.cows().has(cow) { fail Mistake { message: "no entry names the cow {cow}" } }
-  report.status_text(cow, farm.status(cow, at))
+  report.status_text(cow, farm.status(cow, at), schedule)
 }
 
 fn answer_trace(farm: Farm, options: TraceOptions) -> Text {
@@ -95,7 +99,7 @@ fn answer_trace(farm: Farm, options: TraceOptions) -> Text {
 fn answer(command: Command) -> Text {
   match command {
     :status(periods, journal, options) => answer_status(load(periods, journal), options)
-    :trace(periods, journal, options) => answer_trace(load(periods, journal), options)
+    :trace(periods, journal, options) => answer_trace(load(periods, journal).farm, options)
   }
 }
 

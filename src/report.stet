@@ -1,15 +1,21 @@
 // Puts the library's answers into words.
 
 import time
-import ./milk/milk { Breach, Farm, Hold, Name, Status, Time, Trace, Unlisted }
+import ./milk/milk {
+  Breach, Farm, Hold, Name, Schedule, ScheduledMilking, Status, Time, Trace, Unlisted,
+}
 
-pub fn status_text(cow: Name, status: Status) -> Text {
+pub fn status_text(cow: Name, status: Status, schedule: Schedule?) -> Text {
   match status {
     :clear(none) => "{cow}: clear\n"
     :clear(some(last)) => "{cow}: clear, after {hold_text(last)}\n"
     :held(held) => {
       var text = "{cow}: HELD {until_text(held.deciding)}, by {cause_text(held.deciding)}\n"
       for hold in held.holds { text += "  {hold_text(hold)}\n" }
+      if schedule is some(daily) and held.back_in(daily) is some(milking) {
+        text += "  back in at {milking_text(milking)}\n"
+      }
+
       text
     }
   }
@@ -35,6 +41,16 @@ pub fn unlisted_text(farm: Farm, unlisted: Unlisted) -> Text {
 pub fn future_text(farm: Farm, id: Name) -> Text {
   entry = farm.entries[id]
   "{entry.event.kind().name} {id} is dated in the future, at {time_text(entry.at)}"
+}
+
+fn milking_text(milking: ScheduledMilking) -> Text {
+  day = match milking.date {
+    some(date) => "on {date}"
+    none if milking.at < Moment.epoch() => "before the year 0"
+    none => "after the year 9999"
+  }
+
+  "the {milking.time.hour.zero_pad(2)}:{milking.time.minute.zero_pad(2)} milking {day}"
 }
 
 fn breach_text(breach: Breach) -> Text {

@@ -1,6 +1,6 @@
 // Works out all that the command should print for drawn files, by living through them hour by hour.
 // It shares no code with the program.
-import ./drawn { Drawn, Row, kind_of, last_entry_hour, longest_period }
+import ./drawn { Drawn, Row, days, kind_of, last_entry_hour, longest_period, minute_text }
 
 data Treatment { id: Text, cow: Text, cause: Text, start: Int, end: Int, why: Text }
 
@@ -103,6 +103,23 @@ pub fn status(farm: Drawn, cow: Str, now: Int) -> Text {
   deciding = hers.filter(each => each.end == clear_at)[0]
   "{cow}: HELD {until(farm, deciding)}, by {reason(deciding)}\n"
     + hers.filter(each => met.has(each.id)).map(each => "  {span(farm, each)}\n").join("")
+    + back_in(farm, hers, now)
+}
+
+// Goes to each milking from now on, and returns the line for the first at which nothing holds her.
+fn back_in(farm: Drawn, hers: [Treatment], now: Int) -> Text {
+  for index, day in days {
+    for minute in farm.milking_minutes.sorted() {
+      second = ((index - 1) * 1440 + minute - farm.offset_minutes) * 60
+      hour = (second - farm.seconds).floor_div(3600)
+      is_held = hers.any(each => each.start <= hour and (each.end == no_end or hour < each.end))
+      if hour >= now and not is_held {
+        return "  back in at the {minute_text(minute)} milking on {day}\n"
+      }
+    }
+  }
+
+  ""
 }
 
 // Returns those of a cow's doses and births that a trace follows, in order of their ids.

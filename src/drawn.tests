@@ -19,8 +19,10 @@ pub data Drawn {
   journal_text: Text = "",
   periods: Map<Text, Int> = Map(),
   second_periods: Map<Text, Int> = Map(),  // Of the dry-cow medicines.
-  rows: List<Row> = [],                    // The entries that are left after all corrections.
-  seconds: Int,                            // Every time is this far past its hour.
+  rows: List<Row> = [],  // The entries that are left after all corrections.
+  milking_minutes: List<Int> = [],  // Each milking time, in minutes since the farm's midnight.
+  offset_minutes: Int = 0,
+  seconds: Int,  // Every time is this far past its hour.
 }
 
 // Entries are on a grid of 6 hours, so that they often tie with each other and with a hold's end.
@@ -29,7 +31,7 @@ pub const longest_period = 54
 
 const causes: List<Text> = ["birth", "pen", "pen-g", "sérum", "tube"]
 
-const days: List<Text> = [
+pub const days: List<Text> = [
   "2028-02-26", "2028-02-27", "2028-02-28", "2028-02-29", "2028-03-01", "2028-03-02", "2028-03-03",
   "2028-03-04",
 ]
@@ -46,7 +48,10 @@ const offsets: List<(Text, Int)> = [
 
 pub fn draw(seed: u64, herd_size: HerdSize, line_count: LineCount) -> Drawn {
   var rng = random.new(seed)
-  var drawn = Drawn { seconds: rng.below(3600) }
+  seconds = rng.below(3600)
+
+  // Only a hold that ends on a whole minute can end at the very moment of a milking.
+  var drawn = Drawn { seconds: if rng.below(2) == 0 { seconds } else { seconds.round_down(60) } }
   herd = List.filled_by(herd_size, n => ["cow{n}", "zoë_{n}", "840/{n}", "cow.{n}"][n % 4])
   drawn.periods_text = file_text(edit rng, drawn.draw_periods(edit rng))
 
@@ -86,8 +91,25 @@ fn Drawn.draw_periods(edit self, edit rng: Rng) -> List<List<Text>> {
     lines.push(words)
   }
 
+  if rng.below(3) > 0 { lines.push(@draw_milkings(edit rng)) }
   rng.shuffle(edit lines)
   lines
+}
+
+fn Drawn.draw_milkings(edit self, edit rng: Rng) -> List<Text> {
+  (offset, minutes) = offsets[rng.below(offsets.size)]
+  @offset_minutes = minutes
+  for _ in 0..=rng.below(3) {
+    // Half of them are in a minute in which holds begin and end.
+    on_grid = (draw_hour(edit rng) * 60 + @seconds / 60 + minutes).floor_mod(1440)
+    @milking_minutes.push_unique(if rng.below(2) == 0 { on_grid } else { rng.below(1440) })
+  }
+
+  ["milkings"] + @milking_minutes.map(minute_text) + [offset]
+}
+
+pub fn minute_text(minute: Int) -> Text {
+  "{(minute / 60).zero_pad(2)}:{(minute % 60).zero_pad(2)}"
 }
 
 fn draw_period(edit rng: Rng) -> Int { 6 * rng.below(longest_period / 6 + 1) }

@@ -771,6 +771,24 @@ test "full journals reach every way that a dose can end" {
   )
 }
 
+test "a held cow's milking is the model's, whenever it's asked for" with scenarios {
+  with_files(() => {
+    var named = 0
+    for seed in 0..12 {
+      farm = draw(u64(seed), 3, 12)
+      write_file("periods", farm.periods_text)
+      write_file("journal", farm.journal_text)
+      for now in 0..=72 by 6 {
+        printed = run_command("status periods journal --at {farm.utc_stamp(now)}").stdout
+        expect printed == answers.cows(farm).map(cow => answers.status(farm, cow, now)).join("")
+        named += printed.count("back in")
+      }
+    }
+
+    expect named > 0
+  })
+}
+
 // Lists every cow that the drawn journal names, and then leaves some of them out.
 fn check_herd(farm: Drawn, seed: u64) {
   var rng = random.new(seed)

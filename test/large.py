@@ -65,6 +65,17 @@ status = run("status", "--at", stamp(2000 * 24 + 18))
 assert {line.split(":")[0] for line in status if ": HELD" in line} == {f"cow{n}" for n in range(100)}
 assert sum(": clear" in line for line in status) == COWS - 100
 
+# With a milking at every minute of the day, the status gains a line for each held cow, and no more.
+# Those holds end at noon in UTC. The traces below are with these times too.
+minutes = [f"{minute // 60:02}:{minute % 60:02}" for minute in range(24 * 60)]
+with open("periods", "a") as periods:
+    print("milkings", *minutes, "+13:45", file=periods)
+back_in = f"  back in at the 01:45 milking on {stamp(2002 * 24)[:10]}"
+with_milkings = []
+for line in status:
+    with_milkings += [line, back_in] if line.startswith("  dose ") else [line]
+assert run("status", "--at", stamp(2000 * 24 + 18)) == with_milkings
+
 # With just one cow listed, each of the others gets a line.
 with open("periods", "a") as periods:
     print("herd cow0", file=periods)

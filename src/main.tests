@@ -771,21 +771,29 @@ test "full journals reach every way that a dose can end" {
   )
 }
 
-test "a held cow's milking is the model's, whenever it's asked for" with scenarios {
+// A later hold seldom begins between a cow's HELD time and her milking, so this asks at many times.
+test "a held cow's milking is the model's, even when a later hold moves it" with scenarios {
   with_files(() => {
-    var named = 0
-    for seed in 0..12 {
-      farm = draw(u64(seed), 3, 12)
+    var moved = 0
+    for seed in 0..40 {
+      farm = draw(u64(seed), 3, 20)
       write_file("periods", farm.periods_text)
       write_file("journal", farm.journal_text)
-      for now in 0..=72 by 6 {
-        printed = run_command("status periods journal --at {farm.utc_stamp(now)}").stdout
-        expect printed == answers.cows(farm).map(cow => answers.status(farm, cow, now)).join("")
-        named += printed.count("back in")
+      cows = answers.cows(farm)
+      for now in 0..=72 by 12 {
+        expected = cows.map(cow => answers.status(farm, cow, now)).join("")
+        expect run_command("status periods journal --at {farm.utc_stamp(now)}").stdout == expected
+
+        so_far = Drawn { ..farm, rows: farm.rows.filter(row => row.at <= now) }
+        moved += cows.count(cow => {
+          lines = answers.status(farm, cow, now).lines().map(line => Text(line))
+          before = answers.status(so_far, cow, now).lines().map(line => Text(line))
+          lines[0] == before[0] and lines.last() != before.last() and "{lines}".contains("back in")
+        })
       }
     }
 
-    expect named > 0
+    expect moved > 0
   })
 }
 

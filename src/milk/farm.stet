@@ -8,8 +8,10 @@ part endings, slips, tracing
 import ./entries { Entry, Event, Kind }
 import ./holds { Cause, Ending, Hold, Period, PeriodKey, SetBy, Time, ending_after, is_within }
 import ./names { Name }
+import ./schedule { Schedule }
 import ./status {
-  Status, is_before, is_held, is_in_order, is_in_wait, is_over, prevails, status_of,
+  Status, Withholding, begins_after, is_before, is_held, is_in_order, is_in_wait, is_over, prevails,
+  status_of,
 }
 import ./tank { Breach, Collection, Trace, carries, follow }
 
@@ -175,6 +177,16 @@ pub spec fn Farm.explains(self, status: Status, cow: Name, at: Moment) -> Bool {
   }
 }
 
+// Whether a held cow's later holds are all of her own that begin after her wait, and no others.
+pub spec fn Farm.lists_later_holds(self, status: Status, cow: Name) -> Bool {
+  if status is :held(held) {
+    is_in_order(held.later) and every hold: Hold {
+      held.later.has(hold)
+        == (@has_hold(hold) and hold.cow == cow and begins_after(hold, held.until()))
+    }
+  }
+}
+
 // Whether a later birth or waiver of hers is entered, and both of the dry-cow dose's periods have
 // passed by then. This is in the farmer's words, and shares nothing with `withholds`.
 spec fn Farm.has_run_its_course(
@@ -198,6 +210,7 @@ spec fn Farm.has_run_its_course(
 pub fn Farm.status(self, cow: Name, at: Time) -> Status {
   claim @is_status(result, cow, at)
   claim @explains(result, cow, at)
+  claim @lists_later_holds(result, cow)
 
   // A cow who was given a medicine with no known period is never cleared, or promised a time.
   claim every _, entry in @entries {
@@ -234,6 +247,7 @@ pub fn Farm.status(self, cow: Name, at: Time) -> Status {
 pub fn Farm.herd_status(self, at: Time) -> List<(Name, Status)> {
   claim every pair in result { @is_status(pair.1, pair.0, at) }
   claim every pair in result { @explains(pair.1, pair.0, at) }
+  claim every pair in result { @lists_later_holds(pair.1, pair.0) }
   claim every cow: Name { result.any(pair => pair.0 == cow) == @names_cow(cow) }
   claim every i in 1..result.size { result[i - 1].0 < result[i].0 }
 
@@ -250,6 +264,7 @@ pub fn Farm.herd_status(self, at: Time) -> List<(Name, Status)> {
     invariant herd.size == done and every i in 0..done { herd[i].0 == cows[i] }
     invariant every pair in herd { @is_status(pair.1, pair.0, at) }
     invariant every pair in herd { @explains(pair.1, pair.0, at) }
+    invariant every pair in herd { @lists_later_holds(pair.1, pair.0) }
 
     hers = by_cow.get(cow) else []
     prove every hold in hers { holds.has(hold) and hold.cow == cow }
@@ -262,6 +277,34 @@ pub fn Farm.herd_status(self, at: Time) -> List<(Name, Status)> {
   }
 
   herd
+}
+
+// What `back_in` gives for a held cow. It requires only what `status` and `herd_status` both claim.
+pub proof fn goes_back_in_when_clear(
+  farm: Farm,
+  cow: Name,
+  at: Time,
+  held: Withholding,
+  schedule: Schedule,
+) {
+  require farm.is_status(:held(held), cow, at), farm.lists_later_holds(:held(held), cow)
+
+  // It's at one of the milking times, and never earlier than the end of her wait.
+  claim if held.back_in(schedule) is some(milking) {
+    schedule.has_milking(milking) and held.until() is some(end) and end <= milking.at
+  }
+
+  // She's never sent back in while a dose or a birth holds her milk.
+  claim if held.back_in(schedule) is some(milking) { not farm.is_withheld(cow, milking.at) }
+
+  // Nor is she kept out of any milking at which she's clear.
+  claim every other: Moment {
+    if at <= other and schedule.is_milking_time(other) and not farm.is_withheld(cow, other) {
+      held.back_in(schedule) is some(milking) and milking.at <= other
+    }
+  }
+
+  entries_have_holds(farm)
 }
 
 // A cow's holds cover just the moments at which the entries withhold her milk.

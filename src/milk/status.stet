@@ -22,8 +22,31 @@ pub fn Withholding.until(self) -> Moment? { @deciding.end() }
 // Returns the milking at which the cow goes back in, which is the first at which she's clear.
 // Returns none if a hold with no end leaves no such milking.
 pub fn Withholding.back_in(self, schedule: Schedule) -> ScheduledMilking? {
+  claim if result is some(milking) {
+    schedule.has_milking(milking) and @until() is some(end) and end <= milking.at
+  }
+
+  claim if result is some(milking) and is_in_order(@later) { not is_held(@later, milking.at) }
+  claim every other: Moment {
+    if not is_before(other, @until())
+        and schedule.is_milking_time(other)
+        and not is_held(@later, other) {
+      result is some(milking) and milking.at <= other
+    }
+  }
+
   var milking = try schedule.first_from(try @until())
-  for hold in @later {
+  for done, hold in @later {
+    invariant schedule.has_milking(milking) and not is_before(milking.at, @until())
+    invariant if is_in_order(@later) { not is_held(@later[..done], milking.at) }
+    invariant every other: Moment {
+      if not is_before(other, @until())
+          and schedule.is_milking_time(other)
+          and not is_held(@later, other) {
+        milking.at <= other
+      }
+    }
+
     if hold.covers(milking.at) { milking = try schedule.first_from(try hold.end()) }
   }
 
@@ -54,6 +77,10 @@ pub spec fn prevails(reason: Hold, other: Hold) -> Bool {
   } else {
     other.end() is some(end) and is_before(end, reason.end())
   }
+}
+
+pub spec fn begins_after(hold: Hold, end: Moment?) -> Bool {
+  end is some(known) and known < hold.start
 }
 
 pub spec fn is_over(hold: Hold, at: Moment) -> Bool { hold.end() is some(end) and end <= at }
@@ -96,6 +123,12 @@ pub fn status_of(holds: [Hold], at: Time) -> Status {
   }
 
   claim if result is :held(held) { is_in_order(held.holds) }
+  claim if result is :held(held) {
+    is_in_order(held.later) and every hold: Hold {
+      held.later.has(hold) == (holds.has(hold) and begins_after(hold, held.until()))
+    }
+  }
+
   claim if result is :clear(last) { is_last_over(last, holds, at) }
 
   // The id breaks ties, so that the reason doesn't depend on the order of entry.

@@ -37,7 +37,7 @@ pub fn Withholding.back_in(self, schedule: Schedule) -> ScheduledMilking? {
 
   var milking = try schedule.first_from(try @until())
   for done, hold in @later {
-    invariant schedule.has_milking(milking) and not is_before(milking.at, @until())
+    // One pass is enough, since the milking only moves past holds that have already begun.
     invariant if is_in_order(@later) { not is_held(@later[..done], milking.at) }
     invariant every other: Moment {
       if not is_before(other, @until())

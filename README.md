@@ -23,6 +23,7 @@ listed, since that holds all her later milk. The same goes for births.
       dose d1 (new-spray) from 2027-01-04T08:00:00Z until its period is known
     daisy: HELD until 2027-01-05T07:00:00Z, by dose d2 (penicillin)
       dose d2 (penicillin) from 2027-01-01T07:00:00Z until 2027-01-05T07:00:00Z
+      back in at the 16:30 milking on 2027-01-05
 
 Without `--at`, it answers for now, and `--cow NAME` asks about one cow. The command never writes to
 the files. It exits with 0 if it answered, whatever the answer, 1 for a mistake in a file or an
@@ -39,6 +40,7 @@ other line that can't be understood stops the command, with no answer.
 | periods | `medicine NAME PERIOD` | The hold after a dose of it |
 | periods | `medicine NAME PERIOD calving PERIOD` | A dry-cow medicine: after the dose, and after her calving |
 | periods | `herd COW...` | These cows are in the herd, or once were |
+| periods | `milkings HH:MM... OFFSET` | Your daily milking times, and your offset from UTC |
 | journal | `dose ID TIME COW MEDICINE` | TIME is when it was given |
 | journal | `dose ID TIME COW MEDICINE vet PERIOD` | With a vet's period for this dose |
 | journal | `birth ID TIME COW` | |
@@ -54,6 +56,21 @@ decimal point, so `1.200h` isn't 1,200 hours. A TIME needs its offset from UTC, 
 in either case. Entries needn't be in order of time, so you only ever add to the journal, and it
 keeps the history of each correction. To change an entry's kind, cancel it and enter it again. A
 correction to another kind is a bad line, so it has to be mended where it stands.
+
+### When a cow goes back in
+The periods file may have one line such as `milkings 05:30 16:30 +01:00`. It has one or more
+different times from `00:00` to `23:59`, in any order, and then an offset that's written as in a
+TIME, so `Z` will do. **The offset is fixed, so change it when the clocks change.** Until you do,
+the milking that's named can be too early or too late. That also goes for one that's named before
+the change and falls after it, so ask again then.
+
+With that line, each held cow's status ends with the milking at which she goes back in. Its time and
+date are yours, and not UTC. It's the first milking at or after the time on her HELD line, unless a
+later dose or birth is already entered and holds her then. In that case it's the first at which
+she's clear, and `--at` with the time of the milking that she misses shows why. A clear cow gets no
+such line, and neither does one who's kept out of every milking by a hold with no end.
+
+The journal's milkings needn't be at these times, and aren't checked against them.
 
 ### Dry cows, waivers and a vet's period
 With `medicine cepravin 58d calving 96h`, a dose holds without a break until 58 days after it was
@@ -135,6 +152,12 @@ is an ordinary medicine. Each hold's `ending` is `:at(end, set_by)`, where `set_
 A `Farm` also has `correct`, `cancel`, `trace`, `herd_status`, `cows` and `never_milked`. To save one,
 save its `periods` and `entries`, and give them to a new one in any order.
 
+For a held cow, `held.back_in(schedule)` gives the milking at which she goes back in, or none if a
+hold with no end leaves none. It has the moment `at`, and the `time` and `date` by the farm's clock.
+The date is none outside the years 0 to 9999. A `Farm` doesn't keep the schedule, which is a list of
+`time.TimeOfDay` and the minutes east of UTC, as in `Schedule { times: [morning], offset: 60 }`.
+`held.later` has her holds that begin after her wait ends, which may keep her out of a milking.
+
 `unlisted(herd)` gives the cows that an entry names but who aren't in that set, each with the id of
 her earliest entry. A `Farm` doesn't keep the herd or refuse to answer, so make this check first.
 `future_entries(now)` gives the ids of the entries that are dated more than 7 days after that time.
@@ -154,6 +177,9 @@ Proved of the library, for any entries and periods:
 - The holds listed for her are all of her own that cover some of her wait, and no others, in order
   of their starts. The reason given is the one of them that ends last. For a clear cow, it's the
   last of her own to have ended. Ties go as NOTES.md says.
+- The milking at which she goes back in is at one of the milking times, and has the time and date of
+  the farm's clock. It's never earlier than the time given for her, and no dose or birth withholds
+  her milk then. It's the first such milking, and there's no answer only if there's no such milking.
 - The herd's status has every cow that an entry names, once, in order of names, and all of the above
   goes for each. So it never leaves out a held cow.
 - A trace names every collection that carried withheld milk, once, and no other. Under each are just
@@ -182,12 +208,14 @@ Only tested:
 - That no hold is listed twice for a cow, nor the same milk twice under a collection or in the tank,
   and the order of milk that entered the tank at the same moment.
 - Which spellings are the same name.
+- That the `milkings` line changes no trace, and no other line of the status.
 - The rest of reading the files, and all that the command prints, including its warnings and that
   they change no answer. Whole files are drawn at random, for herds of up to 300, and every line of
   the answers is compared with an hour-by-hour model. Ten years of a 1,000-cow herd takes a few
   seconds, and under 1 GB, also with each cow tubed yearly. If a missing period holds all of that
   milk, the whole farm's trace has 7 million lines, and needs about 5 GB.
 
-Checked at run time: that a time is in the years 0 to 9999, and a period from 0 to 10,000 years. The
-command refuses one that isn't. In your own program, passing one panics before the library is called,
-so convert values from outside with `Time.of` and `Period.of`.
+Checked at run time: that a time is in the years 0 to 9999, and a period from 0 to 10,000 years, and
+that a schedule has a time, and an offset of under 24 hours. The command refuses any other. In your
+own program, passing one panics before the library is called, so convert values from outside with
+`Time.of`, `Period.of` and `time.Offset.of`, and see that the list of times isn't empty.

@@ -21,4 +21,12 @@ test "the example in README.md" {
   expect herd.trace_entry(Name("d1")).loads.map(load => load.collection.id) == [Name("c1")]
   expect herd.status(daisy, at("2027-01-04T18:00:00Z")) is :held(held)
     and held.until() == at("2027-01-05T07:00:00Z")
+
+  morning = time.TimeOfDay.parse("05:30") else panic("that's a time")
+  expect herd.status(daisy, at("2027-01-04T18:00:00Z")) is :held(held)
+    and held.back_in(Schedule { times: [morning], offset: 60 }) == ScheduledMilking {
+      at: at("2027-01-06T04:30:00Z"),
+      time: morning,
+      date: time.Date.parse("2027-01-06"),
+    }
 }

@@ -167,26 +167,27 @@ Proved of the library, for any entries and periods:
 - A cow is called held exactly when one of her doses or births withholds her milk, counting from
   when it happened. The time given for her is the first at which none does.
 - After a dose with no known period, she's held, with no end.
-- After a dry-cow dose, she isn't called clear, now or at the time given, until a later birth or
-  waiver of hers is entered and both periods have passed. Every truck that took her milk before then
-  is named.
+- After a dry-cow dose, she's held until a later birth or waiver of hers is entered and both periods
+  have passed. If she's milked into the tank during that wait, the truck that takes it is named.
 - Each hold in an answer has the right end and says what set it, or why it has none, with ties as
   NOTES.md says.
-- Giving a dose a vet's period shortens no hold. Recording or canceling a waiver changes no hold but
-  those of her earlier dry-cow doses.
+- Adding a vet's period to a dose that had none shortens no hold. Recording or canceling a waiver
+  changes no hold but those of her earlier dry-cow doses.
 - The holds listed for her are all of her own that cover some of her wait, and no others, in order
   of their starts. The reason given is the one of them that ends last. For a clear cow, it's the
   last of her own to have ended. Ties go as NOTES.md says.
-- The milking at which she goes back in is at one of the milking times, and has the time and date of
-  the farm's clock. It's never earlier than the time given for her, and no dose or birth withholds
-  her milk then. It's the first such milking, and there's no answer only if there's no such milking.
+- She goes back in at the first of the milking times at which no dose or birth withholds her milk,
+  and never before the time given for her. If there's such a milking, it's always named. All of this,
+  and its time and date, go by the fixed offset, so the proof doesn't cover a change of the clocks.
 - The herd's status has every cow that an entry names, once, in order of names, and all of the above
   goes for each. So it never leaves out a held cow.
-- A trace names every collection that carried withheld milk, once, and no other. Under each are just
-  the cows, milkings and holds whose milk it carried. Withheld milk that no truck has taken, and no
-  other, is listed as still in the tank. It's all in order of time. That goes for the whole farm and
-  for a single dose or birth. The only holds that the whole farm's trace leaves out are those with
-  no end, where the cow has an earlier one with no end for the same medicine, or for a birth.
+- A trace, of the whole farm or of one dose or birth, names every collection that carried withheld
+  milk, once, and no other. Milk counts as carried by the first collection at or after its milking,
+  or by all that share that moment.
+- Under each collection are just the cows, milkings and holds whose milk it carried. Withheld milk
+  that no collection takes, and no other, is listed as still in the tank. It's all in order of time.
+- The whole farm's trace leaves out a hold in just one case. Of a cow's doses of one medicine that
+  have no end, it lists only the first, and the same goes for her births.
 - Recording, correcting or canceling changes that one entry, and a refusal changes nothing. Setting
   a period changes that one period.
 - A correction is accepted just when there's an entry with its id, and of its kind. Nothing but
@@ -200,7 +201,7 @@ Proved of the library, for any entries and periods:
 
 Those proofs start from a `Farm`'s entries and periods, and stop at the values that it returns. Of the
 command, just two things are proved:
-- The words of a milking's line become just those cows.
+- Once a milking's line has been split into words, its entry has every cow among them, and no other.
 - Once a herd list has been read, no answer is printed while an entry names a cow outside it. Reading
   the list is only tested, and so is that a complete list leaves every answer as it was.
 
@@ -211,9 +212,11 @@ Only tested:
 - That the `milkings` line changes no trace, and no other line of the status.
 - The rest of reading the files, and all that the command prints, including its warnings and that
   they change no answer. Whole files are drawn at random, for herds of up to 300, and every line of
-  the answers is compared with an hour-by-hour model. Ten years of a 1,000-cow herd takes a few
-  seconds, and under 1 GB, also with each cow tubed yearly. If a missing period holds all of that
-  milk, the whole farm's trace has 7 million lines, and needs about 5 GB.
+  the answers is compared with an hour-by-hour model.
+
+Measured: ten years of a 1,000-cow herd takes a few seconds, and under 1 GB, also with each cow tubed
+yearly. With an entry for each cow's own milking, it needs about 2 GB. If a missing period holds all
+of that milk, the whole farm's trace has 7 million lines, and needs about 5 GB.
 
 Checked at run time: that a time is in the years 0 to 9999, and a period from 0 to 10,000 years, and
 that a schedule has a time, and an offset of under 24 hours. The command refuses any other. In your

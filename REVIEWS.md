@@ -1,5 +1,78 @@
 # Reviews
 
+## 2027-01-06, second review, at 4262f8e
+**One bug, which is about speed.** No wrong answer was found.
+
+### Bug: the whole farm's trace takes over 4 minutes if the cows are dosed daily
+**Input.** Ten years of 1,000 cows, on a farm that records a daily product with no withholding, such
+as a feed additive. One dose is entered late. The periods are `medicine feed 0` and
+`medicine pen 24h`, and this prints the journal, which is 234 MB:
+
+```python
+from datetime import date, timedelta
+cows = [f"cow{n}" for n in range(1000)]
+for n in range(3650):
+    day = date(2017, 1, 1) + timedelta(n)
+    print(f"milking am{n} {day}T06:00:00Z", *cows)
+    print(f"collection c{n} {day}T09:00:00Z")
+    print(f"milking pm{n} {day}T18:00:00Z", *cows)
+    for cow in cows:
+        print(f"dose d{n}-{cow} {day}T12:00:00Z {cow} feed")
+print("dose late 2026-12-01T12:00:00Z cow7 pen")
+```
+
+**The right answer.** `trace` should name c3622 in seconds. README.md allows a period of `0`, sets no
+limit on doses, and says that ten years of 1,000 cows take a few seconds. On these same files,
+`status` takes 7 s, and `trace --entry late` prints the very same four lines in 5 s.
+
+**What it did.** It gave that answer after 257 s. Such a farm takes 2 s for one year, 8 s for two and
+41 s for four, so it gets much worse as the journal grows. As many doses over one year of 10,000 cows
+take 29 s. A farm that records only its treatments won't see this: with 36,500 doses, it takes 3 s.
+
+### What was tried
+- Ten years of 1,000 cows with a herd list, and with ear tags, long names, and names in Cyrillic,
+  Hindi and Turkish. Each trace took 3 to 10 s, and under 1 GB.
+- A shuffled journal whose every entry was corrected, canceled and entered again, a chain of 200,000
+  overlapping doses, 10,000 cows, and several missing periods at once.
+- Names that look alike, words that aren't cows on a milking's line, leap seconds, microseconds, and
+  doses, births and trucks that were entered twice under different ids.
+- Journals with NUL bytes, a byte-order mark in the middle, conflict marks or Latin-1, closed standard
+  streams, and 10,000 randomly damaged pairs of files. None of those panicked, or gave both an answer
+  and an error's exit code.
+- The library from another project, with unclean names, an empty milking, a copied farm, and the
+  first and last moments.
+
+### More gaps for the owner to decide
+Each was seen, and none gives a warning. The worst come first. The earlier review's eight still
+stand, since the code hasn't changed.
+
+1. **A correction drops whatever it doesn't repeat.** Daisy's dose on January 1 has `vet 14d`. A
+   correction that mends its hour, and leaves that part off, makes her clear from January 5 and not
+   15. Likewise `correct milking m1 TIME clover`, meant to add a cow, takes Daisy out, and her truck
+   is no longer named. The ticket and README.md ask for this, and a herd list doesn't stop it. Should
+   a correction that shortens a hold or drops a cow get a warning?
+2. **A range or a word for the whole herd passes for one cow.** Cow 17 is held, and was milked on
+   earlier days. With `milking m1 TIME 1-40`, or `all`, the trace says `0 collections affected`. A
+   herd list stops both.
+3. **Two ways to type one name can be two cows.** With the dose under one and a later milking under
+   the other, the trace says `0 collections affected`. That goes for `17` and the full-width `１７`,
+   `Ștefania` and `Ştefania`, `علی` and `علي`, and a Cyrillic `а` in `daisy`. It also goes for `Μαρία`
+   and `ΜΑΡΙΑ`, though Greek capitals are normally written with no accent. A herd list stops this.
+   Should more of these count as one name, as the four i's do?
+4. **The library accepts names that the command refuses.** `Name("daisy\u{200b}")`, or one that begins
+   with a file's byte-order mark, is another cow, who looks like Daisy and is clear. A milking with
+   that name hides her truck, and `never_milked` is empty. Only `unlisted` finds it. README.md's
+   section on the library doesn't tell a caller to check names.
+5. **A collection with a wrong time takes the blame from the real one.** If one truck is entered
+   twice, at 08:59 and 09:00 under two ids, only the first id is named. If one is left out, the next
+   is named in its place, however much later it came. Both follow from the rules.
+6. **README.md's 5 GB is for one missing period, and each further one adds as much.** For ten years of
+   just 100 cows, the trace took 0.5 GB with one unknown medicine, and 4.5 GB with ten. It took 2.7 GB
+   where yearly tubes had no births entered, and then each cow got one waiver. At that rate, 1,000
+   cows would need 45 GB and 27 GB, which wasn't run.
+
+A small thing: `--help` to a full disk exits with 101, and not README.md's 3 for lost output.
+
 ## 2027-01-06, at ca5a9b0
 **No bug found.**
 

@@ -512,6 +512,42 @@ test "a vet's period lengthens one dose, and never shortens or ends one" with sc
   check_case(labels, entries, "status periods journal --at 2027-01-04T06:00:00Z", prints(expected))
 }
 
+test "mending a dose's hour can't lose the vet's period" with scenarios {
+  entries = """
+    milking m0 2026-12-30T06:00:00Z daisy
+    dose d1 2027-01-01T07:00:00Z daisy pen vet 14d
+    correct dose d1 2027-01-01T08:00:00Z daisy pen
+    """
+  check_case(
+    "medicine pen 4d\n",
+    entries,
+    each("status periods journal --at 2027-01-06T06:00:00Z", "trace periods journal"),
+    refuses(1, "journal:3: dose d1 has a vet's period, so repeat the period or write 'vet 0'"),
+  )
+}
+
+test "a vet's period can be repeated, or dropped by 'vet 0' or by canceling" with scenarios {
+  entries = """
+    milking m0 2026-12-30T06:00:00Z daisy bella clover
+    dose d1 2027-01-01T07:00:00Z daisy pen vet 14d
+    correct dose d1 2027-01-01T08:00:00Z daisy pen vet 14d
+    dose d2 2027-01-01T07:00:00Z bella pen vet 14d
+    correct dose d2 2027-01-01T07:00:00Z bella pen vet 0
+    correct dose d2 2027-01-01T09:00:00Z bella pen
+    dose d3 2027-01-01T07:00:00Z clover pen vet 14d
+    cancel d3
+    dose d3 2027-01-01T10:00:00Z clover pen
+    """
+  expected = """
+    bella: clear, after dose d2 (pen) from 2027-01-01T09:00:00Z until 2027-01-05T09:00:00Z
+    clover: clear, after dose d3 (pen) from 2027-01-01T10:00:00Z until 2027-01-05T10:00:00Z
+    daisy: HELD until 2027-01-15T08:00:00Z, by dose d1 (pen, vet's period)
+      dose d1 (pen, vet's period) from 2027-01-01T08:00:00Z until 2027-01-15T08:00:00Z
+    """
+  command = "status periods journal --at 2027-01-06T06:00:00Z"
+  check_case("medicine pen 4d\n", entries, command, prints(expected))
+}
+
 const three_cows = """
   dose d2 2027-01-01T07:00:00Z daisy penicillin
   dose d1 2027-01-04T08:00:00Z clover new-spray

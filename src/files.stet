@@ -112,7 +112,18 @@ fn parse_offset(word: Str) -> time.Offset {
 }
 
 pub fn read_journal(text: Str, edit farm: Farm) fails BadLine {
-  each_line(text, words => match words {
+  each_line(text, words => apply_line(words, edit farm))
+}
+
+fn apply_line(words: [Str], edit farm: Farm) {
+  // A dose with a vet's period is changed only by a line that cancels it, or that gives a period.
+  claim every id, was in (old farm).entries {
+    if was.event is :dose(_, _, some(vet)) and vet > 0h and farm.entries.get(id) != was {
+      words is ["cancel", _] | ["correct", "dose", _, _, _, _, "vet", _]
+    }
+  }
+
+  match words {
     ["cancel", id] => farm.cancel(parse_name(id))
     ["cancel", ..] => fail Problem.expected("'cancel ID'")
     ["correct", ..] => {
@@ -123,7 +134,7 @@ pub fn read_journal(text: Str, edit farm: Farm) fails BadLine {
       (id, entry) = parse_entry(words)
       farm.record(id, entry)
     }
-  })
+  }
 }
 
 // Passes on the words of each line that isn't blank or a comment.

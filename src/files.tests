@@ -187,6 +187,37 @@ test "a correction can add, change or drop a vet's period" {
     == Map.of_pairs([(Name("d1"), dose(12, "vet", "vet", vet))])
 }
 
+type DoseId = d1 | d2
+type VetHours = Int where 0 <= it <= 2
+
+// Each step enters its dose if that isn't there, and otherwise cancels or corrects it.
+data DoseStep { id: DoseId, cancels: Bool, cow: u8, medicine: u8, vet: VetHours? }
+
+test "a correction is refused just when it's silent on a vet's period" (steps: List<DoseStep>) {
+  var lines = List<Text>(), standing = Map<DoseId, Int?>()
+  for step in steps {
+    id = step.id.name
+    ending = if step.vet is some(count) { "vet {count}h" } else { "" }
+    line = "dose {id} {noon} cow{step.cow} medicine{step.medicine} {ending}"
+    if standing.has(step.id) and step.cancels {
+      lines.push("cancel {id}")
+      standing.swap_remove(step.id)
+    } else if standing.get(step.id) is some(some(1..=2)) and step.vet is none {
+      expect journal_error((lines + ["correct {line}"]).join("\n"))
+        == "{lines.size + 1}: dose {id} has a vet's period, so repeat the period or write 'vet 0'"
+    } else {
+      lines.push(if standing.has(step.id) { "correct {line}" } else { line })
+      standing[step.id] = step.vet
+    }
+  }
+
+  read = journal(lines.join("\n"))
+  expect read.size == standing.size
+  for id, vet in standing {
+    expect read[Name(id.name)].event is :dose(_, _, period) and period == vet.map(hours)
+  }
+}
+
 test "any other form of a vet's period is refused" {
   (line, message) = each(
     ("dose d1 {noon} a b vet", "expected 'dose ID TIME COW MEDICINE vet PERIOD'"),

@@ -26,6 +26,7 @@
 13. The milking that's named is at one of my milking times, and never earlier than the time on her
     HELD line. By rule 1, it's never one at which a dose or a birth holds her milk.
 14. Milking times change no trace, and no other line of the status.
+15. A `correct` line never drops a vet's period by leaving it out.
 
 ## Other rules
 - A hold covers the very moment of the dose or the birth, and nothing earlier. Milk taken at the

@@ -88,6 +88,10 @@ the first of these:
 | `dose d1 (cepravin, after birth b1)`, or `after waiver w1` | The second period, after that calving |
 | `dose d1 (cepravin, vet's period)` | The vet's period |
 
+If a dose, as it stands by then, has a vet's period above 0, a `correct` line for it has to give one
+too, or it's a bad line. Repeat the period, or write `vet 0` to drop it. In the library, a correction
+whose period is none drops it.
+
 ### Catching slips
 The `herd` lines, however many there are, together list the herd. Keep cows that were sold on it. A
 name that's listed twice is a bad line. With no list, cows' names aren't checked against one. With a
@@ -200,7 +204,9 @@ Proved of the library, for any entries and periods:
 - No call panics, unless memory runs out.
 
 Those proofs start from a `Farm`'s entries and periods, and stop at the values that it returns. Of the
-command, just two things are proved:
+command, just these things are proved:
+- Once a journal's line has been split into words, it changes a dose that has a vet's period above 0
+  only if it's a `cancel`, or a `correct dose` that ends in `vet PERIOD`.
 - Once a milking's line has been split into words, its entry has every cow among them, and no other.
 - Once a herd list has been read, no answer is printed while an entry names a cow outside it. Reading
   the list is only tested, and so is that a complete list leaves every answer as it was.

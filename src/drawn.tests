@@ -147,6 +147,11 @@ fn Drawn.draw_line(edit self, edit rng: Rng, herd: [Text]) -> List<Text> {
     if rng.below(2) == 0 { return ["cancel", any_case(edit rng, id)] }
     words.push("correct")
     while kind_of(fact) != kind_of(mistaken.fact) { fact = draw_fact(edit rng, herd) }
+
+    // A vet's period has to be dropped outright.
+    if mistaken.fact is :treated(_, _, some(1..)) and fact is :treated(cow, cause, none) {
+      fact = :treated(cow, cause, 0)
+    }
   }
 
   row = Row { id, at: draw_hour(edit rng), fact }

@@ -22,6 +22,7 @@ type Problem =
   | repeated_cow(Name)
   | repeated_schedule
   | repeated_milking_time(Text)
+  | vet_period_left_out(id: Name)
   | stray_line_break
 
 Problem is Shown {
@@ -37,6 +38,8 @@ Problem is Shown {
       :repeated_cow(cow) => "{cow} is already in the herd"
       :repeated_schedule => "an earlier line already gives the milking times"
       :repeated_milking_time(word) => "{word} is already a milking time"
+      :vet_period_left_out(id) =>
+        "dose {id} has a vet's period, so repeat the period or write 'vet 0'"
       :stray_line_break => "lines have to end in LF or CR LF"
     }
   }
@@ -128,6 +131,15 @@ fn apply_line(words: [Str], edit farm: Farm) {
     ["cancel", ..] => fail Problem.expected("'cancel ID'")
     ["correct", ..] => {
       (id, entry) = parse_entry(words[1..])
+
+      // A correction replaces the whole entry, so one that forgot the period would clear her early.
+      if entry.event is :dose(_, _, none)
+          and farm.entries.get(id) is some(was)
+          and was.event is :dose(_, _, some(vet))
+          and vet > 0h {
+        fail Problem.vet_period_left_out(id)
+      }
+
       farm.correct(id, entry)
     }
     else => {

@@ -183,8 +183,17 @@ test "a correction can add, change or drop a vet's period" {
   endings: List<(Str, Int?)> = [("", none), ("vet 1d12h", 36), ("vet 0", 0)]
   (first, _) = endings[each(0..3)]
   (second, vet) = endings[each(0..3)]
-  expect journal("dose d1 {noon} vet vet {first}\ncorrect dose d1 {noon} vet vet {second}")
-    == Map.of_pairs([(Name("d1"), dose(12, "vet", "vet", vet))])
+  text = "dose d1 {noon} vet vet {first}\ncorrect dose d1 {noon} vet vet {second}"
+  if first == "vet 1d12h" and second == "" {
+    expect journal(text) fails BadLine { number: 2, .. }
+  } else {
+    expect journal(text) == Map.of_pairs([(Name("d1"), dose(12, "vet", "vet", vet))])
+  }
+}
+
+test "a dose with a vet's period that's corrected to another kind is refused for that" {
+  expect journal_error("dose d1 {noon} daisy pen vet 14d\ncorrect birth d1 {noon} daisy")
+    == "2: entry d1 is a dose, so it can't be corrected to a birth"
 }
 
 type DoseId = d1 | d2

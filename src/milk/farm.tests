@@ -53,6 +53,12 @@ test "a correction moves a hold to the right cow, and canceling lifts it" {
   expect farm.summary("bella", 20) == "clear"
 }
 
+test "a correction drops a vet's period, since its caller says outright that there's none" {
+  var farm = farm_with([("d1", dose(10, "daisy", "penicillin", 100))])
+  farm.correct(Name("d1"), dose(12, "daisy", "penicillin", none))
+  expect farm.summary("daisy", 20) == "held by d1 until 60"
+}
+
 test "an id can't be used twice, and only what's there can be corrected or canceled" {
   before = farm_with([("d1", dose(10, "daisy", "penicillin"))])
   var farm = copy before

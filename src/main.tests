@@ -548,6 +548,52 @@ test "a vet's period can be repeated, or dropped by 'vet 0' or by canceling" wit
   check_case("medicine pen 4d\n", entries, command, prints(expected))
 }
 
+test "invisible characters don't count in --cow or --entry" with scenarios {
+  entries = """
+    dose d1 2027-01-01T07:00:00Z daisy pen
+    milking m1 2027-01-02T06:00:00Z daisy bella
+    collection c1 2027-01-02T09:00:00Z
+    """
+  status = """
+    daisy: HELD until 2027-01-05T07:00:00Z, by dose d1 (pen)
+      dose d1 (pen) from 2027-01-01T07:00:00Z until 2027-01-05T07:00:00Z
+    """
+  trace = """
+    1 collection affected
+    collection c1 at 2027-01-02T09:00:00Z
+      daisy in milking m1 at 2027-01-02T06:00:00Z, held by dose d1 (pen) until 2027-01-05T07:00:00Z
+    """
+  (command, expected) = each(
+    (
+      "status periods journal --at 2027-01-02T06:00:00Z --cow \u{feff}Dai\u{ad}sy\u{200b}",
+      prints(status),
+    ),
+    ("trace periods journal --entry d\u{200b}1", prints(trace)),
+    ("status periods journal --cow da\u{200b}sy", refuses(1, "no entry names the cow dasy")),
+  )
+  check_case("medicine pen 4d\n", entries, command, expected)
+}
+
+test "a name with an invisible character is a bad line in either file" with scenarios {
+  entries = """
+    dose d1 2027-01-01T07:00:00Z daisy pen
+    milking m1 2027-01-02T06:00:00Z daisy\u{200b} bella
+    collection c1 2027-01-02T09:00:00Z
+    """
+  (periods_text, place) = each(
+    ("medicine pen 4d\n", "journal:2"),
+    ("medicine pen\u{ad} 4d\n", "periods:1"),
+    ("herd \u{feff}daisy\n", "periods:1"),
+  )
+  with_files(() => {
+    write_file("periods", periods_text)
+    write_file("journal", entries)
+    result = run_command("trace periods journal")
+    expect (result.exit_code, result.stdout) == (1, "")
+    expect result.stderr.starts_with("milk: {place}: ") and result.stderr.contains("isn't a name")
+  })
+}
+
 const three_cows = """
   dose d2 2027-01-01T07:00:00Z daisy penicillin
   dose d1 2027-01-04T08:00:00Z clover new-spray

@@ -121,6 +121,17 @@ test "a late dose names the trucks that carried her milk, and no others" {
   expect farm.trace().in_tank.is_empty()
 }
 
+test "an invisible character doesn't make a second Daisy" {
+  typed = each("daisy\u{200b}", "\u{feff}daisy", "dai\u{ad}sy")
+  farm = farm_with([
+    ("d1", dose(10, "daisy", "penicillin")),
+    ("m1", milking(18, "{typed} bella")),
+    ("c1", collection(24)),
+  ])
+  expect farm.summary(typed, 18) == "held by d1 until 58"
+  expect named(farm.trace()) == "c1"
+}
+
 test "an unknown period affects all her later milk, until it's supplied" {
   var farm = milked_farm()
   farm.record(Name("late"), dose(10, "daisy", "new"))

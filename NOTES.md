@@ -27,6 +27,8 @@
     HELD line. By rule 1, it's never one at which a dose or a birth holds her milk.
 14. Milking times change no trace, and no other line of the status.
 15. A `correct` line never drops a vet's period by leaving it out.
+16. Names that differ only in invisible characters, which Unicode calls default ignorable, are one
+    name.
 
 ## Other rules
 - A hold covers the very moment of the dose or the birth, and nothing earlier. Milk taken at the

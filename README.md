@@ -57,6 +57,10 @@ in either case. Entries needn't be in order of time, so you only ever add to the
 keeps the history of each correction. To change an entry's kind, cancel it and enter it again. A
 correction to another kind is a bad line, so it has to be mended where it stands.
 
+Invisible characters, such as a zero-width space, a byte-order mark or a soft hyphen, make a name in
+either file a bad line. In `--cow`, `--entry` and the library, they don't count in any name or id,
+and it's shown without them. They're the ones that Unicode calls default ignorable.
+
 ### When a cow goes back in
 The periods file may have one line such as `milkings 05:30 16:30 +01:00`. It has one or more
 different times from `00:00` to `23:59`, in any order, and then an offset that's written as in a

@@ -2,8 +2,8 @@
 
 import unicode
 
-// Names that differ only in case, in the spaces around them or in how an accent was typed are
-// equal, so a dose for "Daisy" holds the milk of "daisy".
+// Names that differ only in case, in the spaces around them, in how an accent was typed or in
+// invisible characters are equal, so a dose for "Daisy" holds the milk of "daisy".
 pub type Name { pub readonly key: Text }
 
 Name is Ordered
@@ -13,8 +13,19 @@ Name is Shown {
 }
 
 pub fn Name.new(typed: Str) -> Name {
-  key = unicode.name_key(typed)
+  // Invisible characters go first, since one could part a letter from its accent, or hide a space.
+  key = if typed.is_ascii() { unicode.name_key(typed) } else { unicode.name_key(visible(typed)) }
   Name { key: if key.is_ascii() { key } else { with_plain_i(key) } }
+}
+
+// Leaves out the characters that Unicode calls default ignorable, such as a zero-width space.
+fn visible(typed: Str) -> Text {
+  var shown = ""
+  for char in typed.chars {
+    if not unicode.is_default_ignorable(char) { shown.push_char(char) }
+  }
+
+  shown
 }
 
 // Turkish pairs I with ı and İ with i, while other languages pair I with i. So case is only sure to

@@ -79,6 +79,34 @@ test "a bad file gives no answer" with scenarios {
   })
 }
 
+test "a journal in which no entry stands gives no answer, whatever is asked" with scenarios {
+  entries =
+    each("", "# Exported on January 2\n\ndose d1 2027-01-01T07:00:00Z daisy pen\ncancel d1\n")
+  command = each(
+    "trace periods journal",
+    "trace periods journal --entry d1",
+    "status periods journal",
+    "status periods journal --at 2027-01-02T06:00:00Z",
+    "status periods journal --cow daisy",
+  )
+  check_case("medicine pen 4d\n", entries, command, refuses(1, "the journal has no entries"))
+}
+
+test "a bad line is reported in place of an empty journal" with scenarios {
+  (periods_text, entries, message) = each(
+    ("birth 4d\nbirth 2d\n", "", "periods:2: an earlier line already gives this period"),
+    ("birth 4d\n", "cancel d1\n", "journal:1: there's no entry d1"),
+  )
+  command = each("status periods journal", "trace periods journal")
+  check_case(periods_text, entries, command, refuses(1, message))
+}
+
+test "a lone collection is enough for an answer" with scenarios {
+  (command, stdout) = each(("status", ""), ("trace", "0 collections affected\n"))
+  entries = "collection c1 2027-01-02T09:00:00Z"
+  check_case("", entries, "{command} periods journal", CommandResult { stdout })
+}
+
 test "trace names the collections that a late dose affects, until it's canceled" with scenarios {
   with_files(() => {
     expect run_command("trace periods journal") == prints("0 collections affected")

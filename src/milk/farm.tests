@@ -15,6 +15,12 @@ fn Farm.summary(self, cow: Str, at: Int) -> Text {
   "held by {held.deciding.entry} until {(end - hour(0)) / 1h}"
 }
 
+test "an empty farm still answers" {
+  expect Farm().summary("daisy", 0) == "clear"
+  expect Farm().herd_status(hour(0)).is_empty()
+  expect Farm().trace() == Trace { loads: [], in_tank: [] }
+}
+
 test "doses and births hold only their own cow" {
   farm = farm_with([
     ("d1", dose(10, "Daisy", "Penicillin")),

@@ -41,6 +41,9 @@ claim before io.write_stdout(_) {
     and is_all_listed(loaded.farm, setup.herd)
 }
 
+// No answer is printed for a farm with no entries, whatever the question.
+claim before io.write_stdout(_) { last load returned loaded and loaded.farm.entries.size > 0 }
+
 // There's no other way to print an answer. The `cli` calls print only the help and usage.
 claim never uses Stdout except [io.write_stdout, cli.read, cli.report]
 

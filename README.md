@@ -26,9 +26,9 @@ listed, since that holds all her later milk. The same goes for births.
       back in at the 16:30 milking on 2027-01-05
 
 Without `--at`, it answers for now, and `--cow NAME` asks about one cow. The command never writes to
-the files. It exits with 0 if it answered, whatever the answer, 1 for a mistake in a file or an
-unknown cow or entry, 2 for a bad or repeated option or a file that can't be read, and 3 if output
-was lost.
+the files. It exits with 0 if it answered, whatever the answer, 1 for a mistake in a file, an empty
+journal or an unknown cow or entry, 2 for a bad or repeated option or a file that can't be read, and
+3 if output was lost.
 
 ### The files
 Each line is words with spaces between. Blank lines, and lines that begin with `#`, are skipped. Any
@@ -97,6 +97,11 @@ too, or it's a bad line. Repeat the period, or write `vet 0` to drop it. In the 
 whose period is none drops it.
 
 ### Catching slips
+If no entry stands, once all cancellations are applied, both commands give no answer, and exit with
+1. A bad line in either file is reported instead. The library still answers for an empty farm.
+
+    milk: the journal has no entries
+
 The `herd` lines, however many there are, together list the herd. Keep cows that were sold on it. A
 name that's listed twice is a bad line. With no list, cows' names aren't checked against one. With a
 list, every cow in a dose, birth, waiver or milking has to be on it, once all corrections and
@@ -212,6 +217,7 @@ command, just these things are proved:
 - Once a journal's line has been split into words, it changes a dose that has a vet's period above 0
   only if it's a `cancel`, or a `correct dose` that ends in `vet PERIOD`.
 - Once a milking's line has been split into words, its entry has every cow among them, and no other.
+- No answer is printed for a farm with no entries.
 - Once a herd list has been read, no answer is printed while an entry names a cow outside it. Reading
   the list is only tested, and so is that a complete list leaves every answer as it was.
 

@@ -63,6 +63,9 @@ fn load(periods: cli.File, journal: cli.File) -> Loaded {
     fail Mistake { message: "{journal.text()}:{bad.number}: {bad.message}" }
   }
 
+  // Otherwise a failed export would pass for a clean farm.
+  if farm.entries.is_empty() { fail Mistake { message: "the journal has no entries" } }
+
   if setup.herd is some(listed) {
     lines = farm.unlisted(listed).map(each => "milk: {report.unlisted_text(farm, each)}")
     if not lines.is_empty() { fail OutsideHerd { lines } }

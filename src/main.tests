@@ -808,6 +808,13 @@ fn check_answers(farm: Drawn, seed: u64) {
   var rng = random.new(seed)
   write_file("periods", farm.periods_text)
   write_file("journal", farm.journal_text)
+  if farm.rows.is_empty() {
+    for command in ["status", "trace"] {
+      expect run_command("{command} periods journal") == refuses(1, "the journal has no entries")
+    }
+
+    return
+  }
 
   // The week ahead of the clock ends among the entries, and often at the very time of one.
   clock_hour = draw_hour(edit rng) - 168 - 6 * rng.below(2)

@@ -231,8 +231,9 @@ Only tested:
   the answers is compared with an hour-by-hour model.
 
 Measured: ten years of a 1,000-cow herd takes a few seconds, and under 1 GB, also with each cow tubed
-yearly. With an entry for each cow's own milking, it needs about 2 GB. If a missing period holds all
-of that milk, the whole farm's trace has 7 million lines, and needs about 5 GB.
+yearly. With an entry for each cow's own milking, it needs about 2 GB. So it does with a daily dose
+for each cow, and then a short trace takes under twice as long as the status. If a missing period
+holds all of that milk, the whole farm's trace has 7 million lines, and needs about 5 GB.
 
 Checked at run time: that a time is in the years 0 to 9999, and a period from 0 to 10,000 years, and
 that a schedule has a time, and an offset of under 24 hours. The command refuses any other. In your

@@ -265,51 +265,125 @@ fn Farm.breaches(self, holds: [Hold]) -> List<Breach> {
     result.has(breach) == (holds.has(breach.hold) and @is_breach(breach))
   }
 
-  by_cow = holds.group_by(hold => hold.cow)
-  prove every hold: Hold { is_listed(by_cow, hold) == holds.has(hold) }
-  var breaches = List<Breach>()
-  for milking, entry in @entries {
-    invariant every breach: Breach {
-      breaches.has(breach)
-        == (holds.has(breach.hold) and @is_breach(breach) and not _rest.has(breach.milking))
+  by_cow = @milkings_of(Set.of(holds.map(hold => hold.cow)))
+  var found = List<(Milking, Size)>()  // Each with the index of the hold that it breaks.
+  for index, hold in holds {
+    invariant every pair in found { pair.1 < index }
+    invariant every milking: Milking {
+      every earlier in 0..index {
+        found.has((milking, earlier))
+          == (@is_milking_of(milking, holds[earlier].cow) and holds[earlier].covers(milking.at))
+      }
     }
 
-    :milking(cows) = entry.event else continue
-    broken = holds_on(cows, entry.at, by_cow)
-    breaches += broken.map(hold => Breach { milking, at: entry.at, hold })
+    hers = by_cow.get(hold.cow) else continue
+    found += covered_by(hold, hers).map(milking => (milking, index))
   }
 
-  breaches
+  prove every index, hold in holds {
+    every id, entry in @entries {
+      if breaks(hold, entry) { found.has((Milking { id, at: entry.at }, index)) }
+    }
+  }
+
+  // `follow` sorts millions of breaches much faster if they're made in order of time.
+  found.sort_by_int(((milking, _)) => milking.at.micros())
+  found.map(((milking, index)) => Breach {
+    milking: milking.id,
+    at: milking.at,
+    hold: holds[index],
+  })
 }
 
-spec fn is_listed(by_cow: Map<Name, List<Hold>>, hold: Hold) -> Bool {
-  by_cow.get(hold.cow) is some(hers) and hers.has(hold)
+data Milking { id: read Name, at: Time }
+
+spec fn Farm.is_milking_of(self, milking: Milking, cow: Name) -> Bool {
+  @entries.get(milking.id) is some(entry)
+    and entry.at == milking.at
+    and entry.event is :milking(cows)
+    and cows.has(cow)
 }
 
-// Returns the holds that apply to any of these cows at that time.
-fn holds_on(cows: Set<Name>, at: Time, by_cow: Map<Name, List<Hold>>) -> List<Hold> {
-  proved require every cow, hers in by_cow {
-    every hold in hers { hold.cow == cow }
+spec fn milkings_in_order(milkings: [Milking]) -> Bool {
+  every i in 0..milkings.size {
+    every j in 0..i { milkings[j].at <= milkings[i].at }
+  }
+}
+
+// Returns each of these cows' own milkings in order of time, so that a hold can find those that it
+// covers without looking at the rest.
+fn Farm.milkings_of(self, cows: Set<Name>) -> Map<Name, List<Milking>> {
+  claim every cow: Name {
+    every milking: Milking {
+      is_listed(result, cow, milking) == (cows.has(cow) and @is_milking_of(milking, cow))
+    }
   }
 
-  claim every hold: Hold {
-    result.has(hold) == (is_listed(by_cow, hold) and cows.has(hold.cow) and hold.covers(at))
-  }
+  claim every _, hers in result { milkings_in_order(hers) }
 
-  var holds = List<Hold>()
-  for cow in cows {
-    invariant every hold: Hold {
-      holds.has(hold)
-        == (is_listed(by_cow, hold)
-          and cows.has(hold.cow)
-          and hold.covers(at)
-          and not _rest.has(hold.cow))
+  var by_cow = Map<Name, List<Milking>>()
+  for id, entry in @entries {
+    invariant every cow: Name {
+      every milking: Milking {
+        is_listed(by_cow, cow, milking)
+          == (cows.has(cow) and @is_milking_of(milking, cow) and not _rest.has(milking.id))
+      }
     }
 
-    if by_cow.get(cow) is some(hers) { holds += hers.filter(hold => hold.covers(at)) }
+    :milking(milked) = entry.event else continue
+    add_milking(edit by_cow, Milking { id, at: entry.at }, milked, cows)
   }
 
-  holds
+  for _, edit hers in by_cow { hers.sort_by(milking => milking.at) }
+  by_cow
+}
+
+spec fn is_listed(by_cow: Map<Name, List<Milking>>, cow: Name, milking: Milking) -> Bool {
+  by_cow.get(cow) is some(hers) and hers.has(milking)
+}
+
+// Adds the milking to the list of each wanted cow who was in it.
+fn add_milking(
+  edit by_cow: Map<Name, List<Milking>>,
+  added: Milking,
+  milked: Set<Name>,
+  wanted: Set<Name>,
+) {
+  from added
+
+  claim every cow: Name {
+    every milking: Milking {
+      is_listed(by_cow, cow, milking)
+        == (is_listed(old by_cow, cow, milking)
+          or (milking == added and milked.has(cow) and wanted.has(cow)))
+    }
+  }
+
+  for cow in milked {
+    invariant every other: Name {
+      every milking: Milking {
+        is_listed(by_cow, other, milking)
+          == (is_listed(old by_cow, other, milking)
+            or (milking == added
+              and milked.has(other)
+              and wanted.has(other)
+              and not _rest.has(other)))
+      }
+    }
+
+    if wanted.has(cow) { by_cow.get_or_insert(cow, []).push(added) }
+  }
+}
+
+// Returns the milkings that the hold covers, by two binary searches.
+fn covered_by(hold: Hold, milkings: [Milking]) -> [Milking] {
+  proved require milkings_in_order(milkings)
+  claim every milking: Milking {
+    result.has(milking) == (milkings.has(milking) and hold.covers(milking.at))
+  }
+
+  since = milkings[milkings.partition_point(milking => milking.at < hold.start)..]
+  since[..since.partition_point(milking => hold.covers(milking.at))]
 }
 
 fn Farm.collections(self) -> List<Collection> {

@@ -622,6 +622,65 @@ test "a name with an invisible character is a bad line in either file" with scen
   })
 }
 
+test "a short hold spoils just the milking that it covers, among others" with scenarios {
+  entries = """
+    dose f1 2027-01-01T12:00:00Z daisy feed
+    dose t1 2027-01-01T17:00:00Z daisy dip
+    milking m1 2027-01-01T18:00:00Z daisy bella
+    dose f2 2027-01-02T06:00:00Z bella feed
+    milking m2 2027-01-02T06:00:00Z daisy bella
+    collection c1 2027-01-02T09:00:00Z
+    dose t2 2027-01-02T12:00:00Z daisy dip
+    dose t3 2027-01-02T18:00:00Z bella dip
+    milking m3 2027-01-02T18:00:00Z daisy bella
+    collection c2 2027-01-03T09:00:00Z
+    milking m4 2027-01-03T18:00:00Z daisy bella
+    collection c3 2027-01-04T09:00:00Z
+    dose late 2026-12-30T18:00:00Z daisy pen
+    """
+  expected = """
+    2 collections affected
+    collection c1 at 2027-01-02T09:00:00Z
+      daisy in milking m1 at 2027-01-01T18:00:00Z, held by dose late (pen) until 2027-01-03T18:00:00Z
+      daisy in milking m2 at 2027-01-02T06:00:00Z, held by dose late (pen) until 2027-01-03T18:00:00Z
+    collection c2 at 2027-01-03T09:00:00Z
+      bella in milking m3 at 2027-01-02T18:00:00Z, held by dose t3 (dip) until 2027-01-02T19:00:00Z
+      daisy in milking m3 at 2027-01-02T18:00:00Z, held by dose late (pen) until 2027-01-03T18:00:00Z
+    """
+  periods_text = "medicine feed 0\nmedicine dip 1h\nmedicine pen 4d\n"
+  check_case(periods_text, entries, "trace periods journal", prints(expected))
+}
+
+fn not_come(id: Str) -> Text {
+  "milk: warning: collection {id} hasn't come yet, so its milk may still be in the tank\n"
+}
+
+test "a truck that's named but hasn't come gets a warning, however soon it's due" with scenarios {
+  too_far = "milk: warning: collection c2 is dated in the future, at 2072-01-04T09:00:00Z\n"
+  (due, stderr) = each(
+    ("2027-01-09T09:00:00Z", not_come("c2")),
+    ("2027-01-06T00:00:00.000001Z", not_come("c2")),
+    ("2027-01-06T00:00:00Z", ""),
+    ("2072-01-04T09:00:00Z", too_far + not_come("c2")),
+  )
+  entries = """
+    dose d1 2027-01-01T07:00:00Z daisy pen
+    milking m1 2027-01-02T06:00:00Z daisy bella
+    collection c1 2027-01-02T09:00:00Z
+    milking m2 2027-01-04T06:00:00Z daisy bella
+    collection c2 {due}
+    """
+  stdout = """
+    2 collections affected
+    collection c1 at 2027-01-02T09:00:00Z
+      daisy in milking m1 at 2027-01-02T06:00:00Z, held by dose d1 (pen) until 2027-01-05T07:00:00Z
+    collection c2 at {due}
+      daisy in milking m2 at 2027-01-04T06:00:00Z, held by dose d1 (pen) until 2027-01-05T07:00:00Z
+    """
+  command = each("trace periods journal", "trace periods journal --entry d1")
+  check_case("medicine pen 4d\n", entries, command, CommandResult { stdout: "{stdout}\n", stderr })
+}
+
 const three_cows = """
   dose d2 2027-01-01T07:00:00Z daisy penicillin
   dose d1 2027-01-04T08:00:00Z clover new-spray

@@ -87,6 +87,20 @@ pub fn warnings(farm: Drawn, clock_hour: Int) -> Text {
   (unmilked + future).join("")
 }
 
+// Returns the warnings that a trace adds to those, for the trucks in its answer.
+pub fn trucks_to_come(farm: Drawn, only_source: Str?, clock_hour: Int) -> Text {
+  answer = trace(farm, only_source)
+  farm.rows
+    .filter(row => row.at > clock_hour and answer.contains("\ncollection {row.id} at "))
+    .sorted_by(row => (row.at, row.id))
+    .map(row => not_come(row.id))
+    .join("")
+}
+
+pub fn not_come(id: Str) -> Text {
+  "milk: warning: collection {id} hasn't come yet, so its milk may still be in the tank\n"
+}
+
 pub fn status(farm: Drawn, cow: Str, now: Int) -> Text {
   hers = treatments(farm, cow)
   var clear_at = now, met = Set<Text>()

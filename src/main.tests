@@ -2,7 +2,7 @@
 import random
 import time
 import server/scenarios { CommandResult, move_clock, run_command, write_file }
-import ./answers
+import ./answers { not_come }
 import ./drawn { Drawn, HerdSize, LineCount, any_case, draw, draw_hour, herd_text, pick }
 
 const periods = "birth 4d\nmedicine pen 48h\n"
@@ -651,10 +651,6 @@ test "a short hold spoils just the milking that it covers, among others" with sc
   check_case(periods_text, entries, "trace periods journal", prints(expected))
 }
 
-fn not_come(id: Str) -> Text {
-  "milk: warning: collection {id} hasn't come yet, so its milk may still be in the tank\n"
-}
-
 test "a truck that's named but hasn't come gets a warning, however soon it's due" with scenarios {
   too_far = "milk: warning: collection c2 is dated in the future, at 2072-01-04T09:00:00Z\n"
   (due, stderr) = each(
@@ -862,6 +858,27 @@ test "a milking outside the calendar isn't given a date inside it" with scenario
   })
 }
 
+// Moves the clock to that hour, and traces the whole farm and then one dose or birth.
+fn check_traces(farm: Drawn, clock_hour: Int, edit rng: random.Rng) {
+  hour_0 = time.parse(farm.utc_stamp(0)) else panic("that's a time")
+  move_clock(hour_0 + 1h * clock_hour - Clock.now())
+  warnings = answers.warnings(farm, clock_hour)
+  expect run_command("trace periods journal") == CommandResult {
+    stdout: answers.trace(farm, none),
+    stderr: warnings + answers.trucks_to_come(farm, none, clock_hour),
+  }
+
+  sources = farm.rows.filter(row => row.fact is :treated(_, _, _)).map(row => row.id)
+  if sources.size > 0 {
+    source = pick(edit rng, sources)
+    expect run_command("trace periods journal --entry {any_case(edit rng, source)}")
+      == CommandResult {
+        stdout: answers.trace(farm, source),
+        stderr: warnings + answers.trucks_to_come(farm, source, clock_hour),
+      }
+  }
+}
+
 // Runs every kind of question on the drawn files, and compares all that's printed with the model.
 fn check_answers(farm: Drawn, seed: u64) {
   var rng = random.new(seed)
@@ -877,19 +894,9 @@ fn check_answers(farm: Drawn, seed: u64) {
 
   // The week ahead of the clock ends among the entries, and often at the very time of one.
   clock_hour = draw_hour(edit rng) - 168 - 6 * rng.below(2)
-  hour_0 = time.parse(farm.utc_stamp(0)) else panic("that's a time")
-  move_clock(hour_0 + 1h * clock_hour - Clock.now())
+  check_traces(farm, clock_hour, edit rng)
+
   stderr = answers.warnings(farm, clock_hour)
-  expect run_command("trace periods journal")
-    == CommandResult { stdout: answers.trace(farm, none), stderr }
-
-  sources = farm.rows.filter(row => row.fact is :treated(_, _, _)).map(row => row.id)
-  if sources.size > 0 {
-    source = pick(edit rng, sources)
-    expect run_command("trace periods journal --entry {any_case(edit rng, source)}")
-      == CommandResult { stdout: answers.trace(farm, source), stderr }
-  }
-
   now = draw_hour(edit rng) + rng.below(2) * 47
   question = "status periods journal --at {farm.any_stamp(edit rng, now)}"
   cows = answers.cows(farm)
@@ -901,6 +908,9 @@ fn check_answers(farm: Drawn, seed: u64) {
     expect run_command("{question} --cow {any_case(edit rng, cow)}")
       == CommandResult { stdout: answers.status(farm, cow, now), stderr }
   }
+
+  // By now, some of the trucks have come.
+  check_traces(farm, draw_hour(edit rng), edit rng)
 }
 
 test "drawn files get the model's answers" (seed: u64, cows: HerdSize, lines: LineCount)

@@ -1,10 +1,7 @@
 # Notes
 
 ## Open questions
-- A dose or a birth that's already entered can begin after the time on her HELD line, and cover the
-  next milking. Naming that milking would break rule 1, so the first one that no hold covers is
-  named, or none if a hold with no end leaves none. The status doesn't list that later hold, since
-  its other lines mustn't change. Should it say why she goes back in late?
+None.
 
 ## What must always hold
 1. A cow is never called clear while a dose or a birth still holds her milk, and never held when
@@ -54,6 +51,7 @@
 - A held cow goes back in at the first milking time at which she's clear, which may be the very
   moment that her hold ends. If that milking's date by the farm's clock is outside the years 0 to
   9999, her line says `after the year 9999` or `before the year 0` in place of the date.
+- If a later dose or birth makes her go back in late, the status needn't say why.
 - A milking has one time, which is when its milk entered the tank. A milking during a hold is
   accepted, since it happened, and shows up in the trace.
 - A collection empties the tank completely. Two at the same moment share it, so both are named.
@@ -75,5 +73,7 @@
   name may be misspelled. It does so with a herd list too.
 - Warnings of future dates come after those, in order of time and then id. They're about the entries
   as they stand, and cover all of them, even with `--cow` or `--entry`.
+- A named collection that's more than 7 days ahead gets both warnings. One at the clock's very time
+  has come.
 - Unlisted cows are reported in order of names, and of two earliest entries, the first id is given.
   Those lines come alone, with no warnings, as a bad line's message does.

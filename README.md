@@ -115,6 +115,11 @@ Both commands also warn of each entry that's dated more than 7 days after the cl
 
     milk: warning: dose d1 is dated in the future, at 2072-01-04T07:00:00Z
 
+After all other warnings, `trace` warns of each collection that its answer names and that's dated
+after the clock's time, however slightly, in the answer's order. That changes no answer either.
+
+    milk: warning: collection c1 hasn't come yet, so its milk may still be in the tank
+
 ### Limits
 Milk that's timed at the very moment of a collection goes with that collection alone. So milk that's
 poured just after a truck needs a later time, or the wrong truck is named.

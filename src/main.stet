@@ -98,8 +98,17 @@ fn answer_status(loaded: Loaded, options: StatusOptions) -> Text {
 }
 
 fn answer_trace(farm: Farm, options: TraceOptions) -> Text {
-  id = options.entry else return report.trace_text(farm.trace())
-  report.trace_text(farm.trace_entry(Name(id)))
+  trace = if options.entry is some(id) { farm.trace_entry(Name(id)) } else { farm.trace() }
+
+  // Milk that's listed under such a truck could still be dumped.
+  now = Clock.now()
+  for truck in trace.loads.map(load => load.collection).filter(each => each.at > now) {
+    io.print_error(
+      "milk: warning: collection {truck.id} hasn't come yet, so its milk may still be in the tank"
+    )
+  }
+
+  report.trace_text(trace)
 }
 
 fn answer(command: Command) -> Text {

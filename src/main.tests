@@ -1,5 +1,6 @@
 // These tests run the real main on a simulated machine.
 import random
+import sim
 import time
 import server/scenarios { CommandResult, move_clock, run_command, write_file }
 import ./answers { not_come }
@@ -651,12 +652,10 @@ test "a short hold spoils just the milking that it covers, among others" with sc
   check_case(periods_text, entries, "trace periods journal", prints(expected))
 }
 
-test "a truck that's named but hasn't come gets a warning, however soon it's due" with scenarios {
+test "a truck that's named but hasn't come gets a warning" with scenarios {
   too_far = "milk: warning: collection c2 is dated in the future, at 2072-01-04T09:00:00Z\n"
   (due, stderr) = each(
     ("2027-01-09T09:00:00Z", not_come("c2")),
-    ("2027-01-06T00:00:00.000001Z", not_come("c2")),
-    ("2027-01-06T00:00:00Z", ""),
     ("2072-01-04T09:00:00Z", too_far + not_come("c2")),
   )
   entries = """
@@ -675,6 +674,23 @@ test "a truck that's named but hasn't come gets a warning, however soon it's due
     """
   command = each("trace periods journal", "trace periods journal --entry d1")
   check_case("medicine pen 4d\n", entries, command, CommandResult { stdout: "{stdout}\n", stderr })
+}
+
+test "a truck that's due in a microsecond hasn't come, and one that's due now has" with scenarios {
+  sim.set_max_delay(0ms)  // Otherwise the clock would move on while the files are read.
+  (ahead, stderr) = each((1us, not_come("c1")), (0us, ""))
+  command = each("trace periods journal", "trace periods journal --entry d1")
+  with_files(() => {
+    now = Clock.now()
+    due = time.Timestamp.of(now + ahead)
+    write_file(
+      "journal",
+      "dose d1 {now - 2h} daisy pen\nmilking m1 {now - 1h} daisy\ncollection c1 {due}",
+    )
+    result = run_command(command)
+    expect result.stdout.starts_with("1 collection affected\ncollection c1 at {due}\n")
+    expect (result.exit_code, result.stderr) == (0, stderr)
+  })
 }
 
 const three_cows = """

@@ -97,8 +97,8 @@ too, or it's a bad line. Repeat the period, or write `vet 0` to drop it. In the 
 whose period is none drops it.
 
 ### Catching slips
-If no entry stands, once all cancellations are applied, both commands give no answer, and exit with
-1. A bad line in either file is reported instead. The library still answers for an empty farm.
+If no entry stands, once all cancellations are applied, both commands exit with 1, and give no
+answer. A bad line in either file is reported instead. The library still answers for an empty farm.
 
     milk: the journal has no entries
 
@@ -229,7 +229,8 @@ command, just these things are proved:
 Only tested:
 - That no hold is listed twice for a cow, nor the same milk twice under a collection or in the tank,
   and the order of milk that entered the tank at the same moment.
-- Which spellings are the same name.
+- Which spellings are the same name, and that invisible characters don't count.
+- That holds which spoil no milk don't stall a trace.
 - That the `milkings` line changes no trace, and no other line of the status.
 - The rest of reading the files, and all that the command prints, including its warnings and that
   they change no answer. Whole files are drawn at random, for herds of up to 300, and every line of

@@ -3,6 +3,7 @@ import sim
 import time
 import server/scenarios { CommandResult, move_clock, run_command, write_file }
 import ./answers { not_come }
+import ./cases/sample_files { dry_cow_periods }
 
 const periods = "birth 4d\nmedicine pen 48h\n"
 const journal = """
@@ -357,8 +358,6 @@ test "a course can be entered 7 days ahead, and no more, without a warning" with
   })
 }
 
-const labels = "birth 2d\nmedicine penicillin 96h\nmedicine cepravin 58d calving 96h\n"
-
 // Runs the command on these files, on a day that's after all of their entries.
 fn check_case(periods_text: Str, entries: Str, command: Str, expected: CommandResult) {
   with_files(() => {
@@ -369,129 +368,6 @@ fn check_case(periods_text: Str, entries: Str, command: Str, expected: CommandRe
   })
 }
 
-test "a late dry-cow dose names the truck that came after the birth's own hold" with scenarios {
-  entries = """
-    milking m0 2026-10-01T06:00:00Z daisy bella
-    collection c0 2026-10-01T09:00:00Z
-    milking m1 2026-12-01T06:00:00Z daisy bella
-    collection c1 2026-12-01T09:00:00Z
-    milking m2 2026-12-05T06:00:00Z bella
-    collection c2 2026-12-05T09:00:00Z
-    birth b1 2026-12-10T03:00:00Z daisy
-    milking m3 2026-12-13T17:00:00Z daisy bella
-    collection c3 2026-12-14T02:00:00Z
-    milking m4 2026-12-14T03:00:00Z daisy bella
-    collection c4 2026-12-14T09:00:00Z
-    dose d1 2026-10-01T07:00:00Z daisy cepravin
-    """
-  expected = """
-    2 collections affected
-    collection c1 at 2026-12-01T09:00:00Z
-      daisy in milking m1 at 2026-12-01T06:00:00Z, held by dose d1 (cepravin, after birth b1) until 2026-12-14T03:00:00Z
-    collection c3 at 2026-12-14T02:00:00Z
-      daisy in milking m3 at 2026-12-13T17:00:00Z, held by dose d1 (cepravin, after birth b1) until 2026-12-14T03:00:00Z
-    """
-  check_case(labels, entries, "trace periods journal", prints(expected))
-}
-
-test "status says which period ends a dry-cow dose, or that her calving is awaited" with scenarios {
-  entries = """
-    milking m0 2026-09-01T06:00:00Z bella clover daisy fern
-    dose d1 2026-10-01T07:00:00Z daisy cepravin
-    birth b1 2026-12-10T03:00:00Z daisy
-    dose d2 2026-10-01T07:00:00Z bella cepravin
-    birth b2 2026-11-15T03:00:00Z bella
-    birth b3 2026-09-02T07:00:00Z clover
-    dose d3 2026-09-02T07:00:00Z clover cepravin
-    dose d4 2026-10-01T07:00:00Z fern cepravin
-    birth b4 2026-11-24T07:00:00Z fern
-    """
-  expected = """
-    bella: HELD until 2026-11-28T07:00:00Z, by dose d2 (cepravin)
-      dose d2 (cepravin) from 2026-10-01T07:00:00Z until 2026-11-28T07:00:00Z
-    clover: HELD until her calving is entered, by dose d3 (cepravin)
-      dose d3 (cepravin) from 2026-09-02T07:00:00Z until her calving is entered
-    daisy: HELD until 2026-12-14T03:00:00Z, by dose d1 (cepravin, after birth b1)
-      dose d1 (cepravin, after birth b1) from 2026-10-01T07:00:00Z until 2026-12-14T03:00:00Z
-      birth b1 from 2026-12-10T03:00:00Z until 2026-12-12T03:00:00Z
-    fern: HELD until 2026-11-28T07:00:00Z, by dose d4 (cepravin)
-      dose d4 (cepravin) from 2026-10-01T07:00:00Z until 2026-11-28T07:00:00Z
-    """
-  check_case(labels, entries, "status periods journal --at 2026-11-27T06:00:00Z", prints(expected))
-}
-
-test "each year's dose has its own calving, and of those that await one the first is listed"
-    with scenarios {
-  entries = """
-    dose d1 2025-10-01T07:00:00Z daisy cepravin
-    birth b1 2025-12-01T03:00:00Z daisy
-    milking m1 2025-12-02T06:00:00Z daisy
-    collection c1 2025-12-06T09:00:00Z
-    milking m2 2026-06-01T06:00:00Z daisy
-    collection c2 2026-06-01T09:00:00Z
-    dose d3 2026-10-01T07:05:00Z daisy cepravin
-    dose d2 2026-10-01T07:00:00Z daisy cepravin
-    milking m3 2027-01-02T06:00:00Z daisy
-    """
-  expected = """
-    1 collection affected
-    collection c1 at 2025-12-06T09:00:00Z
-      daisy in milking m1 at 2025-12-02T06:00:00Z, held by birth b1 until 2025-12-03T03:00:00Z
-      daisy in milking m1 at 2025-12-02T06:00:00Z, held by dose d1 (cepravin, after birth b1) until 2025-12-05T03:00:00Z
-    STILL IN THE TANK
-      daisy in milking m3 at 2027-01-02T06:00:00Z, held by dose d2 (cepravin) until her calving is entered
-    """
-  check_case(labels, entries, "trace periods journal", prints(expected))
-}
-
-test "a birth's trace follows just its own hold" with scenarios {
-  entries = """
-    dose d1 2026-10-01T07:00:00Z daisy cepravin
-    birth b1 2026-12-10T03:00:00Z daisy
-    milking m1 2026-12-11T06:00:00Z daisy
-    collection c1 2026-12-11T09:00:00Z
-    milking m2 2026-12-13T06:00:00Z daisy
-    collection c2 2026-12-13T09:00:00Z
-    """
-  expected = """
-    1 collection affected
-    collection c1 at 2026-12-11T09:00:00Z
-      daisy in milking m1 at 2026-12-11T06:00:00Z, held by birth b1 until 2026-12-12T03:00:00Z
-    """
-  check_case(labels, entries, "trace periods journal --entry b1", prints(expected))
-}
-
-test "waivers stand in for calvings, and both can be corrected or canceled" with scenarios {
-  entries = """
-    milking m0 2026-09-01T06:00:00Z bella clover daisy fern
-    dose d1 2026-10-01T07:00:00Z daisy cepravin
-    birth b1 2026-12-10T03:00:00Z daisy
-    dose d2 2026-10-01T07:00:00Z bella cepravin
-    correct birth b1 2026-12-10T03:00:00Z bella
-    dose d3 2026-10-01T07:00:00Z clover cepravin
-    waiver w1 2026-12-18T10:00:00Z clover
-    waiver w2 2026-09-15T10:00:00Z daisy
-    dose d4 2026-10-01T07:00:00Z fern spectramast
-    waiver w3 2026-11-05T10:00:00Z fern
-    cancel w3
-    waiver w4 2026-12-20T06:00:00Z fern
-    """
-  expected = """
-    bella: clear, after dose d2 (cepravin, after birth b1) from 2026-10-01T07:00:00Z until 2026-12-14T03:00:00Z
-    clover: HELD until 2026-12-22T10:00:00Z, by dose d3 (cepravin, after waiver w1)
-      dose d3 (cepravin, after waiver w1) from 2026-10-01T07:00:00Z until 2026-12-22T10:00:00Z
-    daisy: HELD until her calving is entered, by dose d1 (cepravin)
-      dose d1 (cepravin) from 2026-10-01T07:00:00Z until her calving is entered
-    fern: clear, after dose d4 (spectramast, after waiver w4) from 2026-10-01T07:00:00Z until 2026-12-20T06:00:00Z
-    """
-  check_case(
-    "{labels}medicine spectramast 30d calving 0",
-    entries,
-    "status periods journal --at 2026-12-20T06:00:00Z",
-    prints(expected),
-  )
-}
-
 test "a waiver's cow has to be in the herd" with scenarios {
   entries = """
     milking m0 2026-10-01T06:00:00Z daisy bella
@@ -499,7 +375,7 @@ test "a waiver's cow has to be in the herd" with scenarios {
     waiver w1 2026-12-01T10:00:00Z dasy
     """
   check_case(
-    "{labels}herd daisy bella",
+    "{dry_cow_periods}herd daisy bella",
     entries,
     "status periods journal --at 2026-12-20T06:00:00Z",
     refuses(1, "dasy isn't in the herd, but waiver w1 names her"),
@@ -514,89 +390,11 @@ test "a birth can't be corrected to a waiver" with scenarios {
     correct waiver b1 2026-12-10T03:00:00Z daisy
     """
   check_case(
-    labels,
+    dry_cow_periods,
     entries,
     "trace periods journal",
     refuses(1, "journal:4: entry b1 is a birth, so it can't be corrected to a waiver"),
   )
-}
-
-test "a waiver names its cow for the status and both warnings, but can't be traced" with scenarios {
-  entries = "waiver w1 2072-01-04T07:00:00Z dasy"
-  stderr = "milk: warning: dasy is in no milking, so check how her name is spelled\n"
-    + "milk: warning: waiver w1 is dated in the future, at 2072-01-04T07:00:00Z\n"
-  (command, expected) = each(
-    ("status periods journal", CommandResult { stdout: "dasy: clear\n", stderr }),
-    ("status periods journal --cow dasy", CommandResult { stdout: "dasy: clear\n", stderr }),
-    (
-      "trace periods journal --entry w1",
-      CommandResult { exit_code: 1, stderr: "{stderr}milk: entry w1 isn't a dose or a birth\n" },
-    ),
-  )
-  check_case(labels, entries, command, expected)
-}
-
-test "a vet's period lengthens one dose, and never shortens or ends one" with scenarios {
-  entries = """
-    milking m0 2026-09-01T06:00:00Z bella clover daisy fern hazel
-    dose d1 2027-01-01T07:00:00Z daisy penicillin
-    correct dose d1 2027-01-01T07:00:00Z daisy penicillin vet 7d
-    dose d2 2027-01-02T07:00:00Z daisy penicillin
-    dose d3 2027-01-01T07:00:00Z bella penicillin vet 2d
-    dose d4 2027-01-01T07:00:00Z clover new-spray vet 1d
-    dose d5 2026-10-01T07:00:00Z fern cepravin vet 80d
-    birth b1 2026-12-10T03:00:00Z fern
-    dose d6 2026-10-01T07:00:00Z hazel cepravin vet 80d
-    """
-  expected = """
-    bella: HELD until 2027-01-05T07:00:00Z, by dose d3 (penicillin)
-      dose d3 (penicillin) from 2027-01-01T07:00:00Z until 2027-01-05T07:00:00Z
-    clover: HELD until its period is known, by dose d4 (new-spray)
-      dose d4 (new-spray) from 2027-01-01T07:00:00Z until its period is known
-    daisy: HELD until 2027-01-08T07:00:00Z, by dose d1 (penicillin, vet's period)
-      dose d1 (penicillin, vet's period) from 2027-01-01T07:00:00Z until 2027-01-08T07:00:00Z
-      dose d2 (penicillin) from 2027-01-02T07:00:00Z until 2027-01-06T07:00:00Z
-    fern: clear, after dose d5 (cepravin, vet's period) from 2026-10-01T07:00:00Z until 2026-12-20T07:00:00Z
-    hazel: HELD until her calving is entered, by dose d6 (cepravin)
-      dose d6 (cepravin) from 2026-10-01T07:00:00Z until her calving is entered
-    """
-  check_case(labels, entries, "status periods journal --at 2027-01-04T06:00:00Z", prints(expected))
-}
-
-test "mending a dose's hour can't lose the vet's period" with scenarios {
-  entries = """
-    milking m0 2026-12-30T06:00:00Z daisy
-    dose d1 2027-01-01T07:00:00Z daisy pen vet 14d
-    correct dose d1 2027-01-01T08:00:00Z daisy pen
-    """
-  check_case(
-    "medicine pen 4d\n",
-    entries,
-    each("status periods journal --at 2027-01-06T06:00:00Z", "trace periods journal"),
-    refuses(1, "journal:3: dose d1 has a vet's period, so repeat the period or write 'vet 0'"),
-  )
-}
-
-test "a vet's period can be repeated, or dropped by 'vet 0' or by canceling" with scenarios {
-  entries = """
-    milking m0 2026-12-30T06:00:00Z daisy bella clover
-    dose d1 2027-01-01T07:00:00Z daisy pen vet 14d
-    correct dose d1 2027-01-01T08:00:00Z daisy pen vet 14d
-    dose d2 2027-01-01T07:00:00Z bella pen vet 14d
-    correct dose d2 2027-01-01T07:00:00Z bella pen vet 0
-    correct dose d2 2027-01-01T09:00:00Z bella pen
-    dose d3 2027-01-01T07:00:00Z clover pen vet 14d
-    cancel d3
-    dose d3 2027-01-01T10:00:00Z clover pen
-    """
-  expected = """
-    bella: clear, after dose d2 (pen) from 2027-01-01T09:00:00Z until 2027-01-05T09:00:00Z
-    clover: clear, after dose d3 (pen) from 2027-01-01T10:00:00Z until 2027-01-05T10:00:00Z
-    daisy: HELD until 2027-01-15T08:00:00Z, by dose d1 (pen, vet's period)
-      dose d1 (pen, vet's period) from 2027-01-01T08:00:00Z until 2027-01-15T08:00:00Z
-    """
-  command = "status periods journal --at 2027-01-06T06:00:00Z"
-  check_case("medicine pen 4d\n", entries, command, prints(expected))
 }
 
 test "invisible characters don't count in --cow or --entry" with scenarios {
@@ -859,7 +657,7 @@ test "the milking follows a calving's or a vet's period too" with scenarios {
       back in at the 12:00 milking on 2027-01-08
     """
   command = "status periods journal --at 2027-01-03T12:00:00Z"
-  check_case("{labels}milkings 00:00 12:00 Z\n", entries, command, prints(expected))
+  check_case("{dry_cow_periods}milkings 00:00 12:00 Z\n", entries, command, prints(expected))
 }
 
 test "she isn't sent back in at a milking that a later dose covers" with scenarios {

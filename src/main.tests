@@ -3,7 +3,7 @@ import sim
 import time
 import server/scenarios { CommandResult, move_clock, run_command, write_file }
 import ./answers { not_come }
-import ./cases/sample_files { dry_cow_periods }
+import ./cases/sample_files { dry_cow_periods, penicillin_96h_periods }
 
 const periods = "birth 4d\nmedicine pen 48h\n"
 const journal = """
@@ -254,7 +254,6 @@ test "an entry's kind is changed by canceling it and entering it again" with sce
   })
 }
 
-const pen_96h = "birth 4d\nmedicine penicillin 96h\n"
 const misspelled = """
   milking m0 2026-12-31T06:00:00Z daisy bella
   collection c0 2026-12-31T09:00:00Z
@@ -265,12 +264,12 @@ const misspelled = """
 
 test "a cow who isn't in the herd stops the trace, until her entries are mended" with scenarios {
   with_files(() => {
-    write_file("periods", "{pen_96h}herd daisy bella\n")
+    write_file("periods", "{penicillin_96h_periods}herd daisy bella\n")
     write_file("journal", misspelled)
     expect run_command("trace periods journal")
       == refuses(1, "dasy isn't in the herd, but milking m1 names her")
 
-    write_file("periods", "herd DAISY\n{pen_96h}herd Bella clover\n")
+    write_file("periods", "herd DAISY\n{penicillin_96h_periods}herd Bella clover\n")
     write_file(
       "journal",
       """
@@ -291,7 +290,7 @@ test "a cow who isn't in the herd stops the trace, until her entries are mended"
 
 test "a dose for 017 stops the answer for 17" with scenarios {
   with_files(() => {
-    write_file("periods", "{pen_96h}herd 17 18\n")
+    write_file("periods", "{penicillin_96h_periods}herd 17 18\n")
     write_file(
       "journal",
       "milking m0 2026-12-31T06:00:00Z 17 18\ndose d1 2027-01-01T07:00:00Z 017 penicillin\n",
@@ -303,7 +302,7 @@ test "a dose for 017 stops the answer for 17" with scenarios {
 
 test "a listed cow whom no entry names gets no status" with scenarios {
   with_files(() => {
-    write_file("periods", "{pen_96h}herd daisy bella clover\n")
+    write_file("periods", "{penicillin_96h_periods}herd daisy bella clover\n")
     write_file(
       "journal",
       """
@@ -325,7 +324,7 @@ test "a listed cow whom no entry names gets no status" with scenarios {
 
 test "two names that count as one can't both be in the herd" with scenarios {
   with_files(() => {
-    write_file("periods", "{pen_96h}herd daisy bella Sıla\nherd Sila\n")
+    write_file("periods", "{penicillin_96h_periods}herd daisy bella Sıla\nherd Sila\n")
     expect run_command("trace periods journal")
       == refuses(1, "periods:4: sila is already in the herd")
   })
@@ -333,7 +332,7 @@ test "two names that count as one can't both be in the herd" with scenarios {
 
 test "a dose typed as 2072 gets a warning, whatever time is asked about" with scenarios {
   with_files(() => {
-    write_file("periods", pen_96h)
+    write_file("periods", penicillin_96h_periods)
     write_file(
       "journal",
       "milking m1 2027-01-05T06:00:00Z daisy bella\ndose d1 2072-01-04T07:00:00Z daisy penicillin\n",
@@ -510,186 +509,5 @@ test "a truck that's due in a microsecond hasn't come, and one that's due now ha
     result = run_command(command)
     expect result.stdout.starts_with("1 collection affected\ncollection c1 at {due}\n")
     expect (result.exit_code, result.stderr) == (0, stderr)
-  })
-}
-
-const three_cows = """
-  dose d2 2027-01-01T07:00:00Z daisy penicillin
-  dose d1 2027-01-04T08:00:00Z clover new-spray
-  birth b1 2026-12-28T03:00:00Z bella
-  milking m1 2026-12-20T04:30:00Z bella clover daisy
-  collection c1 2026-12-20T09:00:00Z
-  """
-
-test "milking times with no offset, or on two lines, give no answer" with scenarios {
-  (periods_text, message) = each(
-    (
-      "{pen_96h}milkings 05:30 16:30\n",
-      "periods:3: '16:30' isn't an offset from UTC such as +01:00 or Z",
-    ),
-    (
-      "milkings 05:30 +01:00\n{pen_96h}milkings 16:30 +01:00\n",
-      "periods:4: an earlier line already gives the milking times",
-    ),
-  )
-  command = each("status periods journal --at 2027-01-04T12:00:00Z", "trace periods journal")
-  check_case(periods_text, three_cows, command, refuses(1, message))
-}
-
-const twice_daily = "{pen_96h}milkings 05:30 16:30 +01:00\n"
-
-test "the journal's milkings are traced at their own times" with scenarios {
-  entries = """
-    dose d2 2027-01-01T07:00:00Z daisy penicillin
-    milking m1 2027-01-05T06:10:00Z bella daisy
-    collection c1 2027-01-05T09:00:00Z
-    milking m2 2027-01-05T11:00:00Z bella daisy
-    collection c2 2027-01-05T13:00:00Z
-    """
-  expected = """
-    1 collection affected
-    collection c1 at 2027-01-05T09:00:00Z
-      daisy in milking m1 at 2027-01-05T06:10:00Z, held by dose d2 (penicillin) until 2027-01-05T07:00:00Z
-    """
-  check_case(twice_daily, entries, "trace periods journal", prints(expected))
-}
-
-test "only a cow whose hold has an end is given a milking" with scenarios {
-  expected = """
-    bella: clear, after birth b1 from 2026-12-28T03:00:00Z until 2027-01-01T03:00:00Z
-    clover: HELD until its period is known, by dose d1 (new-spray)
-      dose d1 (new-spray) from 2027-01-04T08:00:00Z until its period is known
-    daisy: HELD until 2027-01-05T07:00:00Z, by dose d2 (penicillin)
-      dose d2 (penicillin) from 2027-01-01T07:00:00Z until 2027-01-05T07:00:00Z
-      back in at the 16:30 milking on 2027-01-05
-    """
-  command = "status periods journal --at 2027-01-04T12:00:00Z"
-  check_case(twice_daily, three_cows, command, prints(expected))
-}
-
-test "a hold that ends at a milking lets her in, and one a second later doesn't" with scenarios {
-  entries = """
-    dose d1 2027-01-01T16:29:59+01:00 ada penicillin
-    dose d2 2027-01-01T16:30:00+01:00 bella penicillin
-    dose d3 2027-01-01T16:30:01+01:00 clover penicillin
-    dose d4 2027-01-01T05:30:00+01:00 daisy penicillin
-    milking m1 2026-12-20T04:30:00Z ada bella clover daisy
-    """
-  expected = """
-    ada: HELD until 2027-01-05T15:29:59Z, by dose d1 (penicillin)
-      dose d1 (penicillin) from 2027-01-01T15:29:59Z until 2027-01-05T15:29:59Z
-      back in at the 16:30 milking on 2027-01-05
-    bella: HELD until 2027-01-05T15:30:00Z, by dose d2 (penicillin)
-      dose d2 (penicillin) from 2027-01-01T15:30:00Z until 2027-01-05T15:30:00Z
-      back in at the 16:30 milking on 2027-01-05
-    clover: HELD until 2027-01-05T15:30:01Z, by dose d3 (penicillin)
-      dose d3 (penicillin) from 2027-01-01T15:30:01Z until 2027-01-05T15:30:01Z
-      back in at the 05:30 milking on 2027-01-06
-    daisy: HELD until 2027-01-05T04:30:00Z, by dose d4 (penicillin)
-      dose d4 (penicillin) from 2027-01-01T04:30:00Z until 2027-01-05T04:30:00Z
-      back in at the 05:30 milking on 2027-01-05
-    """
-  command = "status periods journal --at 2027-01-04T12:00:00Z"
-  check_case(twice_daily, entries, command, prints(expected))
-}
-
-test "the milking's date is by the farm's clock" with scenarios {
-  entries = """
-    dose d1 2026-12-27T09:00:00Z 101 penicillin
-    dose d2 2026-12-27T17:00:00Z 102 penicillin
-    dose d3 2026-12-27T01:00:00Z 103 penicillin
-    milking m1 2026-12-20T16:00:00Z 101 102 103
-    """
-  expected = """
-    101: HELD until 2026-12-31T09:00:00Z, by dose d1 (penicillin)
-      dose d1 (penicillin) from 2026-12-27T09:00:00Z until 2026-12-31T09:00:00Z
-      back in at the 05:00 milking on 2027-01-01
-    102: HELD until 2026-12-31T17:00:00Z, by dose d2 (penicillin)
-      dose d2 (penicillin) from 2026-12-27T17:00:00Z until 2026-12-31T17:00:00Z
-      back in at the 13:00 milking on 2027-01-01
-    103: HELD until 2026-12-31T01:00:00Z, by dose d3 (penicillin)
-      dose d3 (penicillin) from 2026-12-27T01:00:00Z until 2026-12-31T01:00:00Z
-      back in at the 21:00 milking on 2026-12-31
-    """
-  command = "status periods journal --at 2026-12-30T12:00:00Z"
-  check_case(
-    "milkings 21:00 05:00 13:00 +13:00\nmedicine penicillin 96h\n",
-    entries,
-    command,
-    prints(expected),
-  )
-}
-
-test "one cow's status ends with her milking, after all of her holds" with scenarios {
-  entries = """
-    birth b1 2026-12-31T10:00:00Z daisy
-    dose d1 2027-01-02T01:00:00Z daisy penicillin
-    dose d2 2027-01-02T09:00:00Z bella penicillin
-    milking m1 2026-10-20T02:00:00Z bella daisy
-    """
-  expected = """
-    daisy: HELD until 2027-01-06T01:00:00Z, by dose d1 (penicillin)
-      birth b1 from 2026-12-31T10:00:00Z until 2027-01-04T10:00:00Z
-      dose d1 (penicillin) from 2027-01-02T01:00:00Z until 2027-01-06T01:00:00Z
-      back in at the 20:00 milking on 2027-01-05
-    """
-  command = "status periods journal --at 2027-01-03T12:00:00Z --cow daisy"
-  check_case("{pen_96h}milkings 20:00 -06:00\n", entries, command, prints(expected))
-}
-
-test "the milking follows a calving's or a vet's period too" with scenarios {
-  entries = """
-    milking m1 2026-10-01T00:00:00Z bella clover daisy
-    dose d1 2026-10-20T08:00:00Z bella cepravin
-    birth b1 2027-01-02T14:00:00Z bella
-    dose d2 2026-12-01T08:00:00Z clover cepravin
-    dose d3 2027-01-01T07:00:00Z daisy penicillin vet 7d
-    """
-  expected = """
-    bella: HELD until 2027-01-06T14:00:00Z, by dose d1 (cepravin, after birth b1)
-      dose d1 (cepravin, after birth b1) from 2026-10-20T08:00:00Z until 2027-01-06T14:00:00Z
-      birth b1 from 2027-01-02T14:00:00Z until 2027-01-04T14:00:00Z
-      back in at the 00:00 milking on 2027-01-07
-    clover: HELD until her calving is entered, by dose d2 (cepravin)
-      dose d2 (cepravin) from 2026-12-01T08:00:00Z until her calving is entered
-    daisy: HELD until 2027-01-08T07:00:00Z, by dose d3 (penicillin, vet's period)
-      dose d3 (penicillin, vet's period) from 2027-01-01T07:00:00Z until 2027-01-08T07:00:00Z
-      back in at the 12:00 milking on 2027-01-08
-    """
-  command = "status periods journal --at 2027-01-03T12:00:00Z"
-  check_case("{dry_cow_periods}milkings 00:00 12:00 Z\n", entries, command, prints(expected))
-}
-
-test "she isn't sent back in at a milking that a later dose covers" with scenarios {
-  entries = """
-    milking m1 2026-12-20T04:30:00Z bella daisy
-    dose d1 2027-01-01T07:00:00Z bella penicillin
-    dose d2 2027-01-05T09:00:00Z bella new-spray
-    dose d3 2027-01-01T07:00:00Z daisy penicillin
-    dose d4 2027-01-05T09:00:00Z daisy penicillin
-    """
-  expected = """
-    bella: HELD until 2027-01-05T07:00:00Z, by dose d1 (penicillin)
-      dose d1 (penicillin) from 2027-01-01T07:00:00Z until 2027-01-05T07:00:00Z
-    daisy: HELD until 2027-01-05T07:00:00Z, by dose d3 (penicillin)
-      dose d3 (penicillin) from 2027-01-01T07:00:00Z until 2027-01-05T07:00:00Z
-      back in at the 16:30 milking on 2027-01-09
-    """
-  command = "status periods journal --at 2027-01-04T12:00:00Z"
-  check_case(twice_daily, entries, command, prints(expected))
-}
-
-test "a milking outside the calendar isn't given a date inside it" with scenarios {
-  (period, born, offset, day) = each(
-    ("1h", "9999-12-31T20:00:00Z", "+01:00", "on 9999-12-31"),
-    ("1h", "9999-12-31T22:00:00Z", "+01:00", "after the year 9999"),
-    ("3652425d", "9999-12-31T23:59:59Z", "-23:59", "after the year 9999"),
-    ("1h", "0000-01-01T00:00:00Z", "-06:00", "before the year 0"),
-  )
-  with_files(() => {
-    write_file("periods", "birth {period}\nmilkings 23:00 {offset}")
-    write_file("journal", "birth b1 {born} bella")
-    expect run_command("status periods journal --at {born}").stdout
-      .ends_with("\n  back in at the 23:00 milking {day}\n")
   })
 }

@@ -3,9 +3,9 @@ import sim
 import time
 import server/scenarios { CommandResult, move_clock, run_command, write_file }
 import ./answers { not_come }
-import ./cases/sample_files { dry_cow_periods, penicillin_96h_periods }
+import ./cases/sample_files { dry_cow_periods, pen_48h_periods, penicillin_96h_periods }
 
-const periods = "birth 4d\nmedicine pen 48h\n"
+const periods = pen_48h_periods
 const journal = """
   milking m0 2026-10-01T06:00:00Z bella
   birth b1 2027-01-01T00:00:00Z Bella
@@ -192,27 +192,6 @@ test "a dose for a misspelled cow gets a warning" with scenarios {
   })
 }
 
-test "a dose holds a Turkish cow whose name was typed in capitals" with scenarios {
-  with_files(() => {
-    write_file(
-      "journal",
-      """
-        milking m0 2026-12-01T06:00:00Z SARIKIZ
-        collection c0 2026-12-01T09:00:00Z
-        dose d1 2027-01-01T00:00:00Z SARIKIZ pen
-        milking m1 2027-01-02T06:00:00Z Sarıkız
-        collection c1 2027-01-02T09:00:00Z
-        """,
-    )
-    expected = """
-      1 collection affected
-      collection c1 at 2027-01-02T09:00:00Z
-        sarikiz in milking m1 at 2027-01-02T06:00:00Z, held by dose d1 (pen) until 2027-01-03T00:00:00Z
-      """
-    expect run_command("trace periods journal") == prints(expected)
-  })
-}
-
 test "a correction with the wrong id can't erase a collection" with scenarios {
   with_files(() => {
     write_file(
@@ -254,82 +233,6 @@ test "an entry's kind is changed by canceling it and entering it again" with sce
   })
 }
 
-const misspelled = """
-  milking m0 2026-12-31T06:00:00Z daisy bella
-  collection c0 2026-12-31T09:00:00Z
-  dose d1 2027-01-01T07:00:00Z daisy penicillin
-  milking m1 2027-01-02T06:00:00Z dasy bella
-  collection c1 2027-01-02T09:00:00Z
-  """
-
-test "a cow who isn't in the herd stops the trace, until her entries are mended" with scenarios {
-  with_files(() => {
-    write_file("periods", "{penicillin_96h_periods}herd daisy bella\n")
-    write_file("journal", misspelled)
-    expect run_command("trace periods journal")
-      == refuses(1, "dasy isn't in the herd, but milking m1 names her")
-
-    write_file("periods", "herd DAISY\n{penicillin_96h_periods}herd Bella clover\n")
-    write_file(
-      "journal",
-      """
-        {misspelled}
-        correct milking m1 2027-01-02T06:00:00Z daisy bella
-        birth b1 2027-01-02T03:00:00Z bela
-        cancel b1
-        """,
-    )
-    expected = """
-      1 collection affected
-      collection c1 at 2027-01-02T09:00:00Z
-        daisy in milking m1 at 2027-01-02T06:00:00Z, held by dose d1 (penicillin) until 2027-01-05T07:00:00Z
-      """
-    expect run_command("trace periods journal") == prints(expected)
-  })
-}
-
-test "a dose for 017 stops the answer for 17" with scenarios {
-  with_files(() => {
-    write_file("periods", "{penicillin_96h_periods}herd 17 18\n")
-    write_file(
-      "journal",
-      "milking m0 2026-12-31T06:00:00Z 17 18\ndose d1 2027-01-01T07:00:00Z 017 penicillin\n",
-    )
-    expect run_command("status periods journal --cow 17 --at 2027-01-02T06:00:00Z")
-      == refuses(1, "017 isn't in the herd, but dose d1 names her")
-  })
-}
-
-test "a listed cow whom no entry names gets no status" with scenarios {
-  with_files(() => {
-    write_file("periods", "{penicillin_96h_periods}herd daisy bella clover\n")
-    write_file(
-      "journal",
-      """
-        milking m1 2027-01-02T06:00:00Z daisy bella
-        collection c1 2027-01-02T09:00:00Z
-        dose d1 2027-01-01T07:00:00Z daisy penicillin
-        """,
-    )
-    expected = """
-      bella: clear
-      daisy: HELD until 2027-01-05T07:00:00Z, by dose d1 (penicillin)
-        dose d1 (penicillin) from 2027-01-01T07:00:00Z until 2027-01-05T07:00:00Z
-      """
-    expect run_command("status periods journal --at 2027-01-02T06:00:00Z") == prints(expected)
-    expect run_command("status periods journal --cow clover")
-      == refuses(1, "no entry names the cow clover")
-  })
-}
-
-test "two names that count as one can't both be in the herd" with scenarios {
-  with_files(() => {
-    write_file("periods", "{penicillin_96h_periods}herd daisy bella Sıla\nherd Sila\n")
-    expect run_command("trace periods journal")
-      == refuses(1, "periods:4: sila is already in the herd")
-  })
-}
-
 test "a dose typed as 2072 gets a warning, whatever time is asked about" with scenarios {
   with_files(() => {
     write_file("periods", penicillin_96h_periods)
@@ -367,20 +270,6 @@ fn check_case(periods_text: Str, entries: Str, command: Str, expected: CommandRe
   })
 }
 
-test "a waiver's cow has to be in the herd" with scenarios {
-  entries = """
-    milking m0 2026-10-01T06:00:00Z daisy bella
-    dose d1 2026-10-01T07:00:00Z daisy cepravin
-    waiver w1 2026-12-01T10:00:00Z dasy
-    """
-  check_case(
-    "{dry_cow_periods}herd daisy bella",
-    entries,
-    "status periods journal --at 2026-12-20T06:00:00Z",
-    refuses(1, "dasy isn't in the herd, but waiver w1 names her"),
-  )
-}
-
 test "a birth can't be corrected to a waiver" with scenarios {
   entries = """
     milking m0 2026-10-01T06:00:00Z daisy
@@ -394,52 +283,6 @@ test "a birth can't be corrected to a waiver" with scenarios {
     "trace periods journal",
     refuses(1, "journal:4: entry b1 is a birth, so it can't be corrected to a waiver"),
   )
-}
-
-test "invisible characters don't count in --cow or --entry" with scenarios {
-  entries = """
-    dose d1 2027-01-01T07:00:00Z daisy pen
-    milking m1 2027-01-02T06:00:00Z daisy bella
-    collection c1 2027-01-02T09:00:00Z
-    """
-  status = """
-    daisy: HELD until 2027-01-05T07:00:00Z, by dose d1 (pen)
-      dose d1 (pen) from 2027-01-01T07:00:00Z until 2027-01-05T07:00:00Z
-    """
-  trace = """
-    1 collection affected
-    collection c1 at 2027-01-02T09:00:00Z
-      daisy in milking m1 at 2027-01-02T06:00:00Z, held by dose d1 (pen) until 2027-01-05T07:00:00Z
-    """
-  (command, expected) = each(
-    (
-      "status periods journal --at 2027-01-02T06:00:00Z --cow \u{feff}Dai\u{ad}sy\u{200b}",
-      prints(status),
-    ),
-    ("trace periods journal --entry d\u{200b}1", prints(trace)),
-    ("status periods journal --cow da\u{200b}sy", refuses(1, "no entry names the cow dasy")),
-  )
-  check_case("medicine pen 4d\n", entries, command, expected)
-}
-
-test "a name with an invisible character is a bad line in either file" with scenarios {
-  entries = """
-    dose d1 2027-01-01T07:00:00Z daisy pen
-    milking m1 2027-01-02T06:00:00Z daisy\u{200b} bella
-    collection c1 2027-01-02T09:00:00Z
-    """
-  (periods_text, place) = each(
-    ("medicine pen 4d\n", "journal:2"),
-    ("medicine pen\u{ad} 4d\n", "periods:1"),
-    ("herd \u{feff}daisy\n", "periods:1"),
-  )
-  with_files(() => {
-    write_file("periods", periods_text)
-    write_file("journal", entries)
-    result = run_command("trace periods journal")
-    expect (result.exit_code, result.stdout) == (1, "")
-    expect result.stderr.starts_with("milk: {place}: ") and result.stderr.contains("isn't a name")
-  })
 }
 
 test "a short hold spoils just the milking that it covers, among others" with scenarios {

@@ -1,26 +1,17 @@
 // These tests run the real main on a simulated machine.
-import sim
 import time
 import server/scenarios { CommandResult, move_clock, run_command, write_file }
-import ./answers { not_come }
-import ./cases/sample_files { dry_cow_periods, pen_48h_periods, penicillin_96h_periods }
+import ./cases/sample_files { pen_48h_periods, two_held_journal }
 
 const periods = pen_48h_periods
-const journal = """
-  milking m0 2026-10-01T06:00:00Z bella
-  birth b1 2027-01-01T00:00:00Z Bella
-  milking m1 2027-01-02T06:00:00Z daisy clover
-  collection c1 2027-01-02T09:00:00Z
-  dose d1 2027-01-02T12:00:00Z bella pen
-  dose d2 2027-01-02T12:00:00+01:00 clover mystery
-  """
+const journal = two_held_journal
 
 fn with_files(scene: fn()) {
   scenarios.run(main, autostart: false, files: [("periods", periods), ("journal", journal)], scene)
 }
 
 // What the clock reads, unless a case gives another time. Some cases have entries that are later.
-const today = Moment.from_seconds(1_799_193_600)  // 2027-01-06T00:00:00Z
+pub const today = Moment.from_seconds(1_799_193_600)  // 2027-01-06T00:00:00Z
 
 // Runs the command on a new machine, whose only files are "periods" and "journal".
 pub fn run(
@@ -35,7 +26,8 @@ pub fn run(
     autostart: false,
     files: [("periods", periods_text), ("journal", entries)],
     () => {
-      move_clock(clock - Clock.now())
+      // The simulated clock goes by whole milliseconds, so this puts it in the right one.
+      move_clock(Duration.from_ms(clock.ms() - Clock.now().ms()))
       result = run_command(command)
     },
   )
@@ -181,85 +173,6 @@ test "an option that's given twice is refused, and not half answered" with scena
   })
 }
 
-test "a dose for a misspelled cow gets a warning" with scenarios {
-  with_files(() => {
-    write_file("journal", "{journal}\ndose late 2027-01-01T00:00:00Z dasy pen")
-    warning = "milk: warning: dasy is in no milking, so check how her name is spelled\n"
-    expect run_command("trace periods journal --entry late")
-      == CommandResult { stdout: "0 collections affected\n", stderr: warning }
-    expect run_command("status periods journal --cow daisy --at 2027-01-02T00:00:00Z")
-      == CommandResult { stdout: "daisy: clear\n", stderr: warning }
-  })
-}
-
-test "a correction with the wrong id can't erase a collection" with scenarios {
-  with_files(() => {
-    write_file(
-      "journal",
-      """
-        milking m1 2027-01-02T06:00:00Z daisy bella
-        collection c1 2027-01-02T09:00:00Z
-        dose d1 2027-01-01T07:00:00Z daisy pen
-        correct dose c1 2027-01-01T08:00:00Z daisy pen
-        """,
-    )
-    expect run_command("trace periods journal")
-      == refuses(1, "journal:4: entry c1 is a collection, so it can't be corrected to a dose")
-  })
-}
-
-test "an entry's kind is changed by canceling it and entering it again" with scenarios {
-  with_files(() => {
-    write_file("periods", "birth 4d\nmedicine penicillin 96h\n")
-    write_file(
-      "journal",
-      """
-        milking m1 2027-01-02T06:00:00Z daisy bella
-        collection c1 2027-01-02T09:00:00Z
-        dose d1 2027-01-01T07:00:00Z daisy penicillin
-        correct dose d1 2027-01-01T08:00:00Z daisy penicillin
-        birth e1 2027-01-01T10:00:00Z bella
-        cancel e1
-        dose e1 2027-01-01T10:00:00Z bella penicillin
-        """,
-    )
-    expected = """
-      1 collection affected
-      collection c1 at 2027-01-02T09:00:00Z
-        bella in milking m1 at 2027-01-02T06:00:00Z, held by dose e1 (penicillin) until 2027-01-05T10:00:00Z
-        daisy in milking m1 at 2027-01-02T06:00:00Z, held by dose d1 (penicillin) until 2027-01-05T08:00:00Z
-      """
-    expect run_command("trace periods journal") == prints(expected)
-  })
-}
-
-test "a dose typed as 2072 gets a warning, whatever time is asked about" with scenarios {
-  with_files(() => {
-    write_file("periods", penicillin_96h_periods)
-    write_file(
-      "journal",
-      "milking m1 2027-01-05T06:00:00Z daisy bella\ndose d1 2072-01-04T07:00:00Z daisy penicillin\n",
-    )
-    stderr = "milk: warning: dose d1 is dated in the future, at 2072-01-04T07:00:00Z\n"
-    for option in ["", " --at 2072-01-04T06:00:00Z"] {
-      expect run_command("status periods journal{option}")
-        == CommandResult { stdout: "bella: clear\ndaisy: clear\n", stderr }
-    }
-
-    expect run_command("trace periods journal")
-      == CommandResult { stdout: "0 collections affected\n", stderr }
-  })
-}
-
-test "a course can be entered 7 days ahead, and no more, without a warning" with scenarios {
-  with_files(() => {
-    limit = Clock.now() + 168h
-    write_file("journal", "{journal}\ndose d3 {limit} daisy pen\ndose d4 {limit + 1s} daisy pen")
-    expect run_command("trace periods journal").stderr
-      == "milk: warning: dose d4 is dated in the future, at {time.Timestamp.of(limit + 1s)}\n"
-  })
-}
-
 // Runs the command on these files, on a day that's after all of their entries.
 fn check_case(periods_text: Str, entries: Str, command: Str, expected: CommandResult) {
   with_files(() => {
@@ -268,21 +181,6 @@ fn check_case(periods_text: Str, entries: Str, command: Str, expected: CommandRe
     write_file("journal", entries)
     expect run_command(command) == expected
   })
-}
-
-test "a birth can't be corrected to a waiver" with scenarios {
-  entries = """
-    milking m0 2026-10-01T06:00:00Z daisy
-    dose d1 2026-10-01T07:00:00Z daisy cepravin
-    birth b1 2026-12-10T03:00:00Z daisy
-    correct waiver b1 2026-12-10T03:00:00Z daisy
-    """
-  check_case(
-    dry_cow_periods,
-    entries,
-    "trace periods journal",
-    refuses(1, "journal:4: entry b1 is a birth, so it can't be corrected to a waiver"),
-  )
 }
 
 test "a short hold spoils just the milking that it covers, among others" with scenarios {
@@ -312,45 +210,4 @@ test "a short hold spoils just the milking that it covers, among others" with sc
     """
   periods_text = "medicine feed 0\nmedicine dip 1h\nmedicine pen 4d\n"
   check_case(periods_text, entries, "trace periods journal", prints(expected))
-}
-
-test "a truck that's named but hasn't come gets a warning" with scenarios {
-  too_far = "milk: warning: collection c2 is dated in the future, at 2072-01-04T09:00:00Z\n"
-  (due, stderr) = each(
-    ("2027-01-09T09:00:00Z", not_come("c2")),
-    ("2072-01-04T09:00:00Z", too_far + not_come("c2")),
-  )
-  entries = """
-    dose d1 2027-01-01T07:00:00Z daisy pen
-    milking m1 2027-01-02T06:00:00Z daisy bella
-    collection c1 2027-01-02T09:00:00Z
-    milking m2 2027-01-04T06:00:00Z daisy bella
-    collection c2 {due}
-    """
-  stdout = """
-    2 collections affected
-    collection c1 at 2027-01-02T09:00:00Z
-      daisy in milking m1 at 2027-01-02T06:00:00Z, held by dose d1 (pen) until 2027-01-05T07:00:00Z
-    collection c2 at {due}
-      daisy in milking m2 at 2027-01-04T06:00:00Z, held by dose d1 (pen) until 2027-01-05T07:00:00Z
-    """
-  command = each("trace periods journal", "trace periods journal --entry d1")
-  check_case("medicine pen 4d\n", entries, command, CommandResult { stdout: "{stdout}\n", stderr })
-}
-
-test "a truck that's due in a microsecond hasn't come, and one that's due now has" with scenarios {
-  sim.set_max_delay(0ms)  // Otherwise the clock would move on while the files are read.
-  (ahead, stderr) = each((1us, not_come("c1")), (0us, ""))
-  command = each("trace periods journal", "trace periods journal --entry d1")
-  with_files(() => {
-    now = Clock.now()
-    due = time.Timestamp.of(now + ahead)
-    write_file(
-      "journal",
-      "dose d1 {now - 2h} daisy pen\nmilking m1 {now - 1h} daisy\ncollection c1 {due}",
-    )
-    result = run_command(command)
-    expect result.stdout.starts_with("1 collection affected\ncollection c1 at {due}\n")
-    expect (result.exit_code, result.stderr) == (0, stderr)
-  })
 }

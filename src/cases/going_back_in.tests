@@ -176,3 +176,36 @@ test "the journal's milkings are traced at their own times" with scenarios {
     """
   expect run("trace periods journal", milking_time_periods, journal) == prints(expected)
 }
+
+test "a later dose joins her wait if it leaves no gap, or else moves just her milking"
+    with scenarios {
+  periods = "medicine pen 4d\nmedicine dip 1d\nmilkings 05:30 16:30 +01:00\n"
+  journal = """
+    milking m0 2026-11-20T04:30:00Z ada bella clover daisy
+    dose d1 2026-12-01T07:00:00Z ada pen
+    dose d2 2026-12-05T07:00:00Z ada dip
+    dose d4 2026-12-01T07:00:00Z bella pen
+    dose d3 2026-12-04T07:00:00Z bella dip
+    dose d5 2026-12-01T07:00:00Z clover pen
+    dose d6 2026-12-05T09:00:00Z clover spray
+    dose d7 2026-12-01T07:00:00Z daisy pen
+    dose d8 2026-12-05T09:00:00Z daisy dip
+    """
+  expected = """
+    ada: HELD until 2026-12-06T07:00:00Z, by dose d2 (dip)
+      dose d1 (pen) from 2026-12-01T07:00:00Z until 2026-12-05T07:00:00Z
+      dose d2 (dip) from 2026-12-05T07:00:00Z until 2026-12-06T07:00:00Z
+      back in at the 16:30 milking on 2026-12-06
+    bella: HELD until 2026-12-05T07:00:00Z, by dose d4 (pen)
+      dose d4 (pen) from 2026-12-01T07:00:00Z until 2026-12-05T07:00:00Z
+      dose d3 (dip) from 2026-12-04T07:00:00Z until 2026-12-05T07:00:00Z
+      back in at the 16:30 milking on 2026-12-05
+    clover: HELD until 2026-12-05T07:00:00Z, by dose d5 (pen)
+      dose d5 (pen) from 2026-12-01T07:00:00Z until 2026-12-05T07:00:00Z
+    daisy: HELD until 2026-12-05T07:00:00Z, by dose d7 (pen)
+      dose d7 (pen) from 2026-12-01T07:00:00Z until 2026-12-05T07:00:00Z
+      back in at the 16:30 milking on 2026-12-06
+    """
+  expect run("status periods journal --at 2026-12-02T12:00:00Z", periods, journal)
+    == prints(expected)
+}

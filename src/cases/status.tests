@@ -36,3 +36,28 @@ test "a hold that outlasts the calendar isn't shown as ending sooner" with scena
   expect run("status periods journal --at 9999-12-31T12:00:00Z", "birth 4d\n", journal).stdout
     .starts_with("bella: HELD until after the year 9999, by birth b1\n")
 }
+
+test "status reads files as an editor or an export may leave them" with scenarios {
+  periods = "\u{feff}# From the labels\r\nbirth 4.5d\r\n\r\n  medicine\tPen-G  1d12h"
+  journal = "# December\r\n"
+    + "milking m0 2026-11-20T06:00:00Z Işık 840/17\r\n"
+    + "birth b1 2026-12-01T03:00:00+13:00 IŞIK\r\n"
+    + "\tdose d1 2026-11-30T12:00:00-05:00 840/17 PEN-G"
+  expected = """
+    840/17: clear, after dose d1 (pen-g) from 2026-11-30T17:00:00Z until 2026-12-02T05:00:00Z
+    işik: HELD until 2026-12-05T02:00:00Z, by birth b1
+      birth b1 from 2026-11-30T14:00:00Z until 2026-12-05T02:00:00Z
+    """
+  expect run("status periods journal --at 2026-12-02T00:00:00-05:00", periods, journal)
+    == prints(expected)
+}
+
+test "a slip in --cow gets no answer, whatever time is asked about" with scenarios {
+  journal = """
+    dose d1 2026-12-01T07:00:00Z daisy pen
+    milking m1 2026-12-02T06:00:00Z daisy
+    collection c1 2026-12-02T09:00:00Z
+    """
+  command = "status periods journal --cow bela --at 2026-12-02T06:00:00Z"
+  expect run(command, "medicine pen 4d\n", journal) == refuses(1, "no entry names the cow bela")
+}

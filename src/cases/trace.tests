@@ -63,3 +63,63 @@ test "a short hold spoils just the milking that it covers, among others" with sc
   periods = "medicine feed 0\nmedicine dip 1h\nmedicine pen 4d\n"
   expect run("trace periods journal", periods, journal) == prints(expected)
 }
+
+test "milk at a truck's very moment goes with it, and two trucks at once share it" with scenarios {
+  journal = """
+    dose d1 2026-12-01T06:00:00Z daisy pen
+    collection c1 2026-12-01T06:00:00Z
+    milking m1 2026-12-01T06:00:00Z daisy bella
+    milking m2 2026-12-02T06:00:00Z bella
+    collection c2 2026-12-02T09:00:00Z
+    milking m3 2026-12-03T06:00:00Z daisy bella
+    collection c4 2026-12-03T09:00:00Z
+    collection c3 2026-12-03T10:00:00+01:00
+    milking m4 2026-12-05T06:00:00Z daisy bella
+    collection c5 2026-12-05T09:00:00Z
+    """
+  expected = """
+    3 collections affected
+    collection c1 at 2026-12-01T06:00:00Z
+      daisy in milking m1 at 2026-12-01T06:00:00Z, held by dose d1 (pen) until 2026-12-05T06:00:00Z
+    collection c3 at 2026-12-03T09:00:00Z
+      daisy in milking m3 at 2026-12-03T06:00:00Z, held by dose d1 (pen) until 2026-12-05T06:00:00Z
+    collection c4 at 2026-12-03T09:00:00Z
+      daisy in milking m3 at 2026-12-03T06:00:00Z, held by dose d1 (pen) until 2026-12-05T06:00:00Z
+    """
+  expect run("trace periods journal", "medicine pen 4d\n", journal) == prints(expected)
+}
+
+test "of doses with no end, the whole trace lists the first, but any can be traced" with scenarios {
+  journal = """
+    dose d2 2026-12-02T07:00:00Z daisy spray
+    dose d1 2026-12-01T07:00:00Z daisy spray
+    birth b1 2026-12-02T20:00:00Z bella
+    milking m1 2026-12-02T06:00:00Z daisy bella
+    collection c1 2026-12-02T09:00:00Z
+    milking m2 2026-12-03T06:00:00Z daisy bella
+    collection c2 2026-12-03T09:00:00Z
+    milking m3 2026-12-04T06:00:00Z daisy
+    """
+  whole = """
+    2 collections affected
+    collection c1 at 2026-12-02T09:00:00Z
+      daisy in milking m1 at 2026-12-02T06:00:00Z, held by dose d1 (spray) until its period is known
+    collection c2 at 2026-12-03T09:00:00Z
+      bella in milking m2 at 2026-12-03T06:00:00Z, held by birth b1 until its period is known
+      daisy in milking m2 at 2026-12-03T06:00:00Z, held by dose d1 (spray) until its period is known
+    STILL IN THE TANK
+      daisy in milking m3 at 2026-12-04T06:00:00Z, held by dose d1 (spray) until its period is known
+    """
+  expect run("trace periods journal", "medicine pen 4d\n", journal) == prints(whole)
+
+  by_second = """
+    1 collection affected
+    collection c2 at 2026-12-03T09:00:00Z
+      daisy in milking m2 at 2026-12-03T06:00:00Z, held by dose d2 (spray) until its period is known
+    STILL IN THE TANK
+      daisy in milking m3 at 2026-12-04T06:00:00Z, held by dose d2 (spray) until its period is known
+    """
+  expect run("trace periods journal --entry D2", "medicine pen 4d\n", journal) == prints(by_second)
+  expect run("trace periods journal --entry d1 --entry d2", "medicine pen 4d\n", journal)
+    == refuses(2, "--entry was given twice (see --help)")
+}

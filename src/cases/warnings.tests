@@ -17,6 +17,18 @@ test "a dose for a misspelled cow gets a warning" with scenarios {
   expect run(command, pen_48h_periods, journal) == CommandResult { stdout, stderr }
 }
 
+test "a misspelled dose hides its truck from the whole trace, but gets a warning" with scenarios {
+  journal = """
+    dose d1 2026-12-01T07:00:00Z dasy pen
+    milking m1 2026-12-02T06:00:00Z daisy
+    collection c1 2026-12-02T09:00:00Z
+    """
+  expect run("trace periods journal", "medicine pen 4d\n", journal) == CommandResult {
+    stdout: "0 collections affected\n",
+    stderr: "milk: warning: dasy is in no milking, so check how her name is spelled\n",
+  }
+}
+
 test "a dose typed as 2072 gets a warning, whatever time is asked about" with scenarios {
   journal =
     "milking m1 2027-01-05T06:00:00Z daisy bella\ndose d1 2072-01-04T07:00:00Z daisy penicillin\n"

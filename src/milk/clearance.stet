@@ -50,6 +50,7 @@ pub fn Farm.status(self, cow: Name, at: Time) -> Status {
   claim @is_status(result, cow, at)
   claim @explains(result, cow, at)
   claim @lists_later_holds(result, cow)
+  claim @waits_out_dry_cow_doses(result, cow, at)
 
   // A cow who was given a medicine with no known period is never cleared, or promised a time.
   claim every _, entry in @entries {
@@ -58,21 +59,6 @@ pub fn Farm.status(self, cow: Name, at: Time) -> Status {
         and entry.at <= at
         and not @periods.has(:dose(medicine)) {
       result is :held(held) and held.until() is none
-    }
-  }
-
-  // She's never called clear, now or later, before a dry-cow dose has run its course.
-  claim every _, entry in @entries {
-    if entry.event is :dose(dosed, medicine, _)
-        and dosed == cow
-        and entry.at <= at
-        and @periods.has(:calving(medicine)) {
-      match result {
-        :clear(_) => @has_run_its_course(cow, medicine, entry.at, at)
-        :held(held) => if held.until() is some(end) {
-          @has_run_its_course(cow, medicine, entry.at, end)
-        }
-      }
     }
   }
 

@@ -3,7 +3,7 @@
 // A Farm keeps only what it's been told, and works out every answer afresh. So a late entry, a
 // correction or a new period counts everywhere at once, and no answer can be stale.
 
-part clearance, endings, holding, slips, tracing
+part clearance, dry_cows, endings, holding, slips, tracing
 
 import ./entries { Entry, Event, Kind }
 import ./holds { Cause, Ending, Hold, Period, PeriodKey, SetBy, Time, ending_after, is_within }
@@ -115,25 +115,6 @@ pub fn Farm.cancel(edit self, id: Name) fails Refusal {
   claim if fails { identical(self, old self) }
 
   if @entries.swap_remove(id) is none { fail :no_such_entry(id) }
-}
-
-// Whether a later birth or waiver of hers is entered, and both of the dry-cow dose's periods have
-// passed by then. This is in the farmer's words, and shares nothing with `withholds`.
-spec fn Farm.has_run_its_course(
-  self,
-  cow: Name,
-  medicine: Name,
-  given: Moment,
-  at: Moment,
-) -> Bool {
-  @periods.get(:dose(medicine)) is some(first)
-    and @periods.get(:calving(medicine)) is some(second)
-    and given.micros() + first.micros() <= at.micros()
-    and any _, later in @entries {
-      (later.event == :birth(cow) or later.event == :waiver(cow))
-        and given < later.at
-        and later.at.micros() + second.micros() <= at.micros()
-    }
 }
 
 pub spec fn Farm.is_milked(self, cow: Name) -> Bool {

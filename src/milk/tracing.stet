@@ -122,23 +122,6 @@ pub fn Farm.trace(self) -> Trace {
   trace
 }
 
-// A truck that took a cow's milk before her dry-cow dose had run its course is named.
-pub proof fn dry_cow_milk_is_traced(farm: Farm, source: Name, milking: Name, truck: Name) {
-  require farm.entries.has(source), farm.entries.has(milking), farm.entries.has(truck)
-
-  spec dose = farm.entries[source]
-  spec milked = farm.entries[milking]
-  claim if dose.event is :dose(cow, medicine, _)
-      and farm.periods.has(:calving(medicine))
-      and milked.event is :milking(cows)
-      and cows.has(cow)
-      and dose.at <= milked.at
-      and not farm.has_run_its_course(cow, medicine, dose.at, milked.at)
-      and farm.takes(farm.entries[truck], milked.at) {
-    farm.trace().names(truck)
-  }
-}
-
 // Of a cow's holds that have the same cause and no end, keeps just the first. It covers all that
 // the others do, and each of them would list all of her later milk again.
 fn without_repeats(holds: [Hold]) -> List<Hold> {

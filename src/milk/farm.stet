@@ -1,9 +1,9 @@
-// One farm with one tank.
+// One farm with one tank. This file has what a farm is told, and its parts have what it answers.
 //
 // A Farm keeps only what it's been told, and works out every answer afresh. So a late entry, a
 // correction or a new period counts everywhere at once, and no answer can be stale.
 
-part clearance, dry_cows, endings, holding, slips, tracing
+part clearance, cows, dry_cows, endings, holding, slips, tracing
 
 import ./entries { Entry, Event, Kind }
 import ./holds { Cause, Ending, Hold, Period, PeriodKey, SetBy, Time, ending_after, is_within }
@@ -115,56 +115,4 @@ pub fn Farm.cancel(edit self, id: Name) fails Refusal {
   claim if fails { identical(self, old self) }
 
   if @entries.swap_remove(id) is none { fail :no_such_entry(id) }
-}
-
-pub spec fn Farm.is_milked(self, cow: Name) -> Bool {
-  any _, entry in @entries { entry.event is :milking(cows) and cows.has(cow) }
-}
-
-// Whether she has a dose, a birth or a waiver.
-pub spec fn Farm.has_own_entry(self, cow: Name) -> Bool {
-  any _, entry in @entries {
-    entry.event is :dose(named, _, _) | :birth(named) | :waiver(named) and named == cow
-  }
-}
-
-pub spec fn Farm.names_cow(self, cow: Name) -> Bool { @is_milked(cow) or @has_own_entry(cow) }
-
-// Returns every cow that an entry names.
-pub fn Farm.cows(self) -> Set<Name> {
-  claim every cow: Name { result.has(cow) == @names_cow(cow) }
-
-  var cows = Set<Name>()
-  for _, entry in @entries {
-    match entry.event {
-      :dose(cow, _, _) | :birth(cow) | :waiver(cow) => cows.add(cow)
-      :milking(milked) => cows.add_all(milked)
-      :collection => {}
-    }
-  }
-
-  cows
-}
-
-// Returns the cows that have a dose, a birth or a waiver but are in no milking, in order of their
-// names. A misspelled name shows up here, while the cow that was meant passes for clear.
-pub fn Farm.never_milked(self) -> List<Name> {
-  claim every cow: Name {
-    result.has(cow) == (@has_own_entry(cow) and not @is_milked(cow))
-  }
-
-  var milked = Set<Name>()
-  for _, entry in @entries {
-    invariant every cow in milked { @is_milked(cow) }
-    invariant every id, done in @entries {
-      if not _rest.has(id) and done.event is :milking(cows) {
-        every cow in cows { milked.has(cow) }
-      }
-    }
-
-    if entry.event is :milking(cows) { milked.add_all(cows) }
-  }
-
-  prove every cow: Name { milked.has(cow) == @is_milked(cow) }
-  @cows().difference(milked).keys().sorted()
 }

@@ -3,16 +3,33 @@
 
 part of farm
 
+pub spec fn Farm.is_milked(self, cow: Name) -> Bool {
+  any _, entry in @entries { entry.event is :milking(cows) and cows.has(cow) }
+}
+
+// Returns the cows that have a dose, a birth or a waiver but are in no milking, in order of their
+// names. A misspelled name shows up here, while the cow that was meant passes for clear.
+pub fn Farm.never_milked(self) -> List<Name> {
+  claim every cow: Name { result.has(cow) == (@names_cow(cow) and not @is_milked(cow)) }
+
+  var milked = Set<Name>()
+  for _, entry in @entries {
+    invariant every cow in milked { @is_milked(cow) }
+    invariant every id, done in @entries {
+      if not _rest.has(id) and done.event is :milking(cows) {
+        every cow in cows { milked.has(cow) }
+      }
+    }
+
+    if entry.event is :milking(cows) { milked.add_all(cows) }
+  }
+
+  prove every cow: Name { milked.has(cow) == @is_milked(cow) }
+  @cows().difference(milked).keys().sorted()
+}
+
 // A cow who isn't in the herd, with the id of the earliest entry that names her.
 pub data Unlisted { cow: Name, entry: Name }
-
-spec fn is_named_in(event: Event, cow: Name) -> Bool {
-  match event {
-    :dose(named, _, _) | :birth(named) | :waiver(named) => named == cow
-    :milking(cows) => cows.has(cow)
-    :collection => false
-  }
-}
 
 // Whether the entry with this id names the cow, and is first by time and then id of those that do.
 pub spec fn Farm.first_names(self, id: Name, cow: Name) -> Bool {

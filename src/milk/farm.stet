@@ -3,7 +3,7 @@
 // A Farm keeps only what it's been told, and works out every answer afresh. So a late entry, a
 // correction or a new period counts everywhere at once, and no answer can be stale.
 
-part clearance, cows, dry_cows, endings, holding, slips, tracing
+part clearance, cows, dry_cows, endings, holding, milking_index, slips, tracing
 
 import ./entries { Entry, Event, Kind }
 import ./holds { Cause, Ending, Hold, Period, PeriodKey, SetBy, Time, ending_after, is_within }

@@ -1,4 +1,5 @@
-// Finds the milkings that broke a hold, and the collections that they affect.
+// Says what a trace means, and makes one: the milkings that broke a hold, and the collections that
+// they affect.
 
 part of farm
 
@@ -240,133 +241,6 @@ spec fn Farm.is_breach(self, breach: Breach) -> Bool {
   @entries.get(breach.milking) is some(entry)
     and entry.at == breach.at
     and breaks(breach.hold, entry)
-}
-
-// Returns a breach for each of these holds and each milking that breaks it.
-fn Farm.breaches(self, holds: [Hold]) -> List<Breach> {
-  claim every breach: Breach {
-    result.has(breach) == (holds.has(breach.hold) and @is_breach(breach))
-  }
-
-  by_cow = @milkings_of(Set.of(holds.map(hold => hold.cow)))
-  var found = List<(Milking, Size)>()  // Each with the index of the hold that it breaks.
-  for index, hold in holds {
-    invariant every pair in found { pair.1 < index }
-    invariant every milking: Milking {
-      every earlier in 0..index {
-        found.has((milking, earlier))
-          == (@is_milking_of(milking, holds[earlier].cow) and holds[earlier].covers(milking.at))
-      }
-    }
-
-    hers = by_cow.get(hold.cow) else continue
-    found += covered_by(hold, hers).map(milking => (milking, index))
-  }
-
-  prove every index, hold in holds {
-    every id, entry in @entries {
-      if breaks(hold, entry) { found.has((Milking { id, at: entry.at }, index)) }
-    }
-  }
-
-  // `follow` sorts millions of breaches much faster if they're made in order of time.
-  found.sort_by_int(((milking, _)) => milking.at.micros())
-  found.map(((milking, index)) => Breach {
-    milking: milking.id,
-    at: milking.at,
-    hold: holds[index],
-  })
-}
-
-data Milking { id: read Name, at: Time }
-
-spec fn Farm.is_milking_of(self, milking: Milking, cow: Name) -> Bool {
-  @entries.get(milking.id) is some(entry)
-    and entry.at == milking.at
-    and entry.event is :milking(cows)
-    and cows.has(cow)
-}
-
-spec fn milkings_in_order(milkings: [Milking]) -> Bool {
-  every i in 0..milkings.size {
-    every j in 0..i { milkings[j].at <= milkings[i].at }
-  }
-}
-
-// Returns each of these cows' own milkings in order of time, so that a hold can find those that it
-// covers without looking at the rest.
-fn Farm.milkings_of(self, cows: Set<Name>) -> Map<Name, List<Milking>> {
-  claim every cow: Name {
-    every milking: Milking {
-      is_listed(result, cow, milking) == (cows.has(cow) and @is_milking_of(milking, cow))
-    }
-  }
-
-  claim every _, hers in result { milkings_in_order(hers) }
-
-  var by_cow = Map<Name, List<Milking>>()
-  for id, entry in @entries {
-    invariant every cow: Name {
-      every milking: Milking {
-        is_listed(by_cow, cow, milking)
-          == (cows.has(cow) and @is_milking_of(milking, cow) and not _rest.has(milking.id))
-      }
-    }
-
-    :milking(milked) = entry.event else continue
-    add_milking(edit by_cow, Milking { id, at: entry.at }, milked, cows)
-  }
-
-  for _, edit hers in by_cow { hers.sort_by(milking => milking.at) }
-  by_cow
-}
-
-spec fn is_listed(by_cow: Map<Name, List<Milking>>, cow: Name, milking: Milking) -> Bool {
-  by_cow.get(cow) is some(hers) and hers.has(milking)
-}
-
-// Adds the milking to the list of each wanted cow who was in it.
-fn add_milking(
-  edit by_cow: Map<Name, List<Milking>>,
-  added: Milking,
-  milked: Set<Name>,
-  wanted: Set<Name>,
-) {
-  from added
-
-  claim every cow: Name {
-    every milking: Milking {
-      is_listed(by_cow, cow, milking)
-        == (is_listed(old by_cow, cow, milking)
-          or (milking == added and milked.has(cow) and wanted.has(cow)))
-    }
-  }
-
-  for cow in milked {
-    invariant every other: Name {
-      every milking: Milking {
-        is_listed(by_cow, other, milking)
-          == (is_listed(old by_cow, other, milking)
-            or (milking == added
-              and milked.has(other)
-              and wanted.has(other)
-              and not _rest.has(other)))
-      }
-    }
-
-    if wanted.has(cow) { by_cow.get_or_insert(cow, []).push(added) }
-  }
-}
-
-// Returns the milkings that the hold covers, by two binary searches.
-fn covered_by(hold: Hold, milkings: [Milking]) -> [Milking] {
-  proved require milkings_in_order(milkings)
-  claim every milking: Milking {
-    result.has(milking) == (milkings.has(milking) and hold.covers(milking.at))
-  }
-
-  since = milkings[milkings.partition_point(milking => milking.at < hold.start)..]
-  since[..since.partition_point(milking => hold.covers(milking.at))]
 }
 
 fn Farm.collections(self) -> List<Collection> {

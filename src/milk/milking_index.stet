@@ -6,7 +6,7 @@ part of farm
 // Returns a breach for each of these holds and each milking that breaks it.
 fn Farm.breaches(self, holds: [Hold]) -> List<Breach> {
   claim every breach: Breach {
-    result.has(breach) == (holds.has(breach.hold) and @is_breach(breach))
+    result.has(breach) == (holds.has(breach.hold) and @has_real_milking(breach))
   }
 
   by_cow = @milkings_of(Set.of(holds.map(hold => hold.cow)))

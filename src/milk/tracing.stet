@@ -16,15 +16,33 @@ pub spec fn Farm.spoils(self, source: Entry, milking: Entry) -> Bool {
 }
 
 // Whether the entry with this id is a collection that carried milk that the source withheld.
-pub spec fn Farm.affects(self, source: Entry, id: Name) -> Bool {
+pub spec fn Farm.source_affects(self, source: Entry, id: Name) -> Bool {
   @entries.get(id) is some(truck)
     and any _, milking in @entries { @spoils(source, milking) and @takes(truck, milking.at) }
 }
 
+// Whether the entry is a milking of the hold's cow that the hold covers.
+spec fn breaks(hold: Hold, entry: Entry) -> Bool {
+  entry.event is :milking(cows) and cows.has(hold.cow) and hold.covers(entry.at)
+}
+
+// Whether the entry with this id is a collection that carried milk that the hold covers.
+spec fn Farm.hold_affects(self, hold: Hold, id: Name) -> Bool {
+  @entries.get(id) is some(truck)
+    and any _, milking in @entries { breaks(hold, milking) and @takes(truck, milking.at) }
+}
+
+// Whether the breach's milking is a real one that breaks its hold, which may be any hold at all.
+spec fn Farm.has_real_milking(self, breach: Breach) -> Bool {
+  @entries.get(breach.milking) is some(entry)
+    and entry.at == breach.at
+    and breaks(breach.hold, entry)
+}
+
 // Whether the breach is true to the entries: its hold is a real one, and covers a real milking of
 // that cow.
-pub spec fn Farm.has_breach(self, breach: Breach) -> Bool {
-  @has_hold(breach.hold) and @is_breach(breach)
+pub spec fn Farm.is_real_breach(self, breach: Breach) -> Bool {
+  @has_hold(breach.hold) and @has_real_milking(breach)
 }
 
 // Whether no truck has come since milk entered the tank at `milked_at`.
@@ -40,12 +58,16 @@ pub spec fn Farm.is_account(self, trace: Trace, source: Name?) -> Bool {
       and truck.at == load.collection.at
       and every breach: Breach {
         load.breaches.has(breach)
-          == (@has_breach(breach) and @is_traced(breach.hold, source) and @takes(truck, breach.at))
+          == (@is_real_breach(breach)
+            and @is_traced(breach.hold, source)
+            and @takes(truck, breach.at))
       }
   })
     and every breach: Breach {
       trace.in_tank.has(breach)
-        == (@has_breach(breach) and @is_traced(breach.hold, source) and @is_uncollected(breach.at))
+        == (@is_real_breach(breach)
+          and @is_traced(breach.hold, source)
+          and @is_uncollected(breach.at))
     }
 }
 
@@ -71,7 +93,7 @@ spec fn are_endless_alike(hold: Hold, other: Hold) -> Bool {
 // cow's holds that have the same cause and no end, it lists only the first.
 pub fn Farm.trace(self) -> Trace {
   claim every id: Name {
-    result.names(id) == any _, source in @entries { @affects(source, id) }
+    result.names(id) == any _, source in @entries { @source_affects(source, id) }
   }
 
   claim @is_account(result, none) and result.is_in_order()
@@ -98,7 +120,9 @@ pub fn Farm.trace(self) -> Trace {
   proof entries_have_holds(self)
 
   prove every hold in holds {
-    every id: Name { @affects_by(hold, id) == @affects(@entries[hold.entry], id) }
+    every id: Name {
+      @hold_affects(hold, id) == @source_affects(@entries[hold.entry], id)
+    }
   }
 
   prove every _, source in @entries {
@@ -169,7 +193,7 @@ pub fn Farm.trace_entry(self, source: Name) -> Trace fails Refusal {
   claim succeeds
     == (@entries.get(source) is some(entry) and entry.event is :dose(_, _, _) | :birth(_))
   claim if succeeds {
-    every id: Name { result.names(id) == @affects(@entries[source], id) }
+    every id: Name { result.names(id) == @source_affects(@entries[source], id) }
   }
 
   claim if succeeds { @is_account(result, source) and result.is_in_order() }
@@ -182,7 +206,7 @@ pub fn Farm.trace_entry(self, source: Name) -> Trace fails Refusal {
 
 fn Farm.trace_holds(self, holds: [Hold]) -> Trace {
   claim every id: Name {
-    result.names(id) == any hold in holds { @affects_by(hold, id) }
+    result.names(id) == any hold in holds { @hold_affects(hold, id) }
   }
 
   claim every load in result.loads {
@@ -190,17 +214,17 @@ fn Farm.trace_holds(self, holds: [Hold]) -> Trace {
       and truck.at == load.collection.at
       and every breach: Breach {
         load.breaches.has(breach)
-          == (holds.has(breach.hold) and @is_breach(breach) and @takes(truck, breach.at))
+          == (holds.has(breach.hold) and @has_real_milking(breach) and @takes(truck, breach.at))
       }
   }
 
   claim every breach: Breach {
     result.in_tank.has(breach)
-      == (holds.has(breach.hold) and @is_breach(breach) and @is_uncollected(breach.at))
+      == (holds.has(breach.hold) and @has_real_milking(breach) and @is_uncollected(breach.at))
   }
 
   claim every breach: Breach {
-    if holds.has(breach.hold) and @is_breach(breach) { result.lists(breach) }
+    if holds.has(breach.hold) and @has_real_milking(breach) { result.lists(breach) }
   }
 
   claim result.is_in_order()
@@ -215,7 +239,7 @@ fn Farm.trace_holds(self, holds: [Hold]) -> Trace {
   }
 
   prove every load in trace.loads {
-    holds.has(load.breaches[0].hold) and @affects_by(load.breaches[0].hold, load.collection.id)
+    holds.has(load.breaches[0].hold) and @hold_affects(load.breaches[0].hold, load.collection.id)
   }
 
   prove every hold in holds {
@@ -225,22 +249,6 @@ fn Farm.trace_holds(self, holds: [Hold]) -> Trace {
   }
 
   trace
-}
-
-// Whether the entry is a milking of the hold's cow that the hold covers.
-spec fn breaks(hold: Hold, entry: Entry) -> Bool {
-  entry.event is :milking(cows) and cows.has(hold.cow) and hold.covers(entry.at)
-}
-
-spec fn Farm.affects_by(self, hold: Hold, id: Name) -> Bool {
-  @entries.get(id) is some(truck)
-    and any _, milking in @entries { breaks(hold, milking) and @takes(truck, milking.at) }
-}
-
-spec fn Farm.is_breach(self, breach: Breach) -> Bool {
-  @entries.get(breach.milking) is some(entry)
-    and entry.at == breach.at
-    and breaks(breach.hold, entry)
 }
 
 fn Farm.collections(self) -> List<Collection> {

@@ -13,7 +13,7 @@ import ./status {
   Status, Withholding, begins_after, is_before, is_held, is_in_order, is_in_wait, is_over, prevails,
   status_of,
 }
-import ./tank { Breach, Collection, Trace, carries, follow }
+import ./tank { Breach, Collection, Trace, carries, follow, in_time_order }
 
 pub type Farm {
   pub readonly periods: Map<PeriodKey, Period>,

@@ -48,12 +48,6 @@ spec fn Farm.is_milking_of(self, milking: Milking, cow: Name) -> Bool {
     and cows.has(cow)
 }
 
-spec fn milkings_in_order(milkings: [Milking]) -> Bool {
-  every i in 0..milkings.size {
-    every j in 0..i { milkings[j].at <= milkings[i].at }
-  }
-}
-
 // Returns each of these cows' own milkings in order of time, so that a hold can find those that it
 // covers without looking at the rest.
 fn Farm.milkings_of(self, cows: Set<Name>) -> Map<Name, List<Milking>> {
@@ -63,7 +57,7 @@ fn Farm.milkings_of(self, cows: Set<Name>) -> Map<Name, List<Milking>> {
     }
   }
 
-  claim every _, hers in result { milkings_in_order(hers) }
+  claim every _, hers in result { in_time_order(hers, each => each.at) }
 
   var by_cow = Map<Name, List<Milking>>()
   for id, entry in @entries {
@@ -122,7 +116,7 @@ fn add_milking(
 
 // Returns the milkings that the hold covers, by two binary searches.
 fn covered_by(hold: Hold, milkings: [Milking]) -> [Milking] {
-  proved require milkings_in_order(milkings)
+  proved require in_time_order(milkings, each => each.at)
   claim every milking: Milking {
     result.has(milking) == (milkings.has(milking) and hold.covers(milking.at))
   }

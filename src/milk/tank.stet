@@ -34,11 +34,17 @@ pub spec fn Trace.reports(self, milking: Name, cow: Name) -> Bool {
 
 // Whether it's all in order of time, with no collection named twice.
 pub spec fn Trace.is_in_order(self) -> Bool {
-  milk_in_order(@in_tank)
-    and (every load in @loads { milk_in_order(load.breaches) })
+  in_time_order(@in_tank, each => each.at)
+    and (every load in @loads { in_time_order(load.breaches, each => each.at) })
     and every i in 0..@loads.size {
       every j in 0..i { comes_before(@loads[j].collection, @loads[i].collection) }
     }
+}
+
+pub spec fn in_time_order<T: Exact>(items: [T], time_of: fn(T) -> Moment) -> Bool {
+  every i in 0..items.size {
+    every j in 0..i { time_of(items[j]) <= time_of(items[i]) }
+  }
 }
 
 spec fn comes_before(truck: Collection, other: Collection) -> Bool {
@@ -96,7 +102,7 @@ pub fn follow(breaches: [Breach], collections: [Collection]) -> Trace {
     }
 
     invariant every load in loads {
-      milk_in_order(load.breaches) and trucks[..done].has(load.collection)
+      in_time_order(load.breaches, each => each.at) and trucks[..done].has(load.collection)
     }
 
     invariant if trucks.all_distinct(each => each.id) {
@@ -121,26 +127,14 @@ proof fn first_truck_carries(collections: [Collection], milked_at: Moment) {
   if collections.size > 0 { first_truck_carries(collections[1..], milked_at) }
 }
 
-spec fn trucks_in_order(trucks: [Collection]) -> Bool {
-  every i in 0..trucks.size {
-    every j in 0..i { trucks[j].at <= trucks[i].at }
-  }
-}
-
-spec fn milk_in_order(milk: [Breach]) -> Bool {
-  every i in 0..milk.size {
-    every j in 0..i { milk[j].at <= milk[i].at }
-  }
-}
-
 // Returns the breaches since the truck before this one.
 fn carried_by(truck: Collection, trucks: [Collection], milk: [Breach]) -> List<Breach> {
-  proved require trucks_in_order(trucks) and milk_in_order(milk)
+  proved require in_time_order(trucks, each => each.at) and in_time_order(milk, each => each.at)
   claim every breach: Breach {
     result.has(breach) == (milk.has(breach) and carries(trucks, truck, breach.at))
   }
 
-  claim milk_in_order(result)
+  claim in_time_order(result, each => each.at)
 
   earlier = trucks[..trucks.partition_point(other => other.at < truck.at)]
   poured = milk[..milk.partition_point(breach => breach.at <= truck.at)]
@@ -149,7 +143,7 @@ fn carried_by(truck: Collection, trucks: [Collection], milk: [Breach]) -> List<B
 
 // Returns how many of the breaches have left the tank once all of these trucks have come.
 fn count_collected(milk: [Breach], trucks: [Collection]) -> Size {
-  proved require trucks_in_order(trucks) and milk_in_order(milk)
+  proved require in_time_order(trucks, each => each.at) and in_time_order(milk, each => each.at)
   claim result <= milk.size
   claim every i in 0..milk.size {
     (i < result) == any truck in trucks { milk[i].at <= truck.at }

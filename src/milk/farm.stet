@@ -5,6 +5,7 @@
 
 part clearance, cows, dry_cows, endings, holding, milking_index, slips, tracing
 
+import ./earliest { Earliest, Place }
 import ./entries { Entry, Event, Kind }
 import ./holds { Cause, Ending, Hold, Period, PeriodKey, SetBy, Time, ending_after, is_within }
 import ./names { Name }

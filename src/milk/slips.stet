@@ -50,43 +50,32 @@ pub fn Farm.unlisted(self, herd: Set<Name>) -> List<Unlisted> {
   claim every each in result { @first_names(each.entry, each.cow) }
   claim every i in 1..result.size { result[i - 1].cow < result[i].cow }
 
-  var earliest = Map<Name, (Time, Name)>()
+  var firsts = Earliest<Name>()
   for id, entry in @entries {
-    invariant every cow, first in earliest {
+    invariant every cow, first in firsts.places {
       not herd.has(cow)
-        and @entries.get(first.1) is some(naming)
-        and naming.at == first.0
+        and @entries.get(first.id) is some(naming)
+        and naming.at == first.at
         and is_named_in(naming.event, cow)
     }
 
     invariant every other, done in @entries {
       every cow: Name {
         if not _rest.has(other) and is_named_in(done.event, cow) and not herd.has(cow) {
-          earliest.get(cow) is some(first) and first <= (done.at, other)
+          firsts.places.get(cow) is some(first) and (first.at, first.id) <= (done.at, other)
         }
       }
     }
 
-    keep_earlier(edit earliest, cows_outside(herd, entry.event), (entry.at, id))
+    firsts.offer_to_all(cows_outside(herd, entry.event), Place { at: entry.at, id })
   }
 
-  prove every cow: Name { earliest.has(cow) == (@names_cow(cow) and not herd.has(cow)) }
-  prove every cow, first in earliest { @first_names(first.1, cow) }
-  earliest.keys().sorted().map(cow => Unlisted { cow, entry: earliest[cow].1 })
-}
-
-// Gives each of the cows this time and id, unless she already has an earlier one.
-fn keep_earlier(edit earliest: Map<Name, (Time, Name)>, cows: Set<Name>, naming: (Time, Name)) {
-  claim every cow: Name {
-    was = (old earliest).get(cow)
-    earliest.get(cow)
-      == if cows.has(cow) and not (was is some(first) and first <= naming) { naming } else { was }
+  prove every cow: Name {
+    firsts.places.has(cow) == (@names_cow(cow) and not herd.has(cow))
   }
 
-  for cow in cows {
-    if earliest.get(cow) is some(first) and first <= naming { continue }
-    earliest[cow] = naming
-  }
+  prove every cow, first in firsts.places { @first_names(first.id, cow) }
+  firsts.places.keys().sorted().map(cow => Unlisted { cow, entry: firsts.places[cow].id })
 }
 
 fn cows_outside(herd: Set<Name>, event: Event) -> Set<Name> {

@@ -158,34 +158,29 @@ fn without_repeats(holds: [Hold]) -> List<Hold> {
     result.has(hold) or any first in result { repeats(hold, first) }
   }
 
-  var firsts = Map<(Name, Cause), (Time, Name)>()
+  var firsts = Earliest<(Name, Cause)>()
   for done, hold in holds {
     invariant every other in holds[..done] {
       if other.end() is none {
-        firsts.get((other.cow, other.cause)) is some(first) and first <= (other.start, other.entry)
+        firsts.places.get((other.cow, other.cause)) is some(first) and first <= place_of(other)
       }
     }
 
-    invariant every key, first in firsts {
+    invariant every key, first in firsts.places {
       any other in holds {
-        other.end() is none
-          and (other.cow, other.cause) == key
-          and (other.start, other.entry) == first
+        other.end() is none and (other.cow, other.cause) == key and place_of(other) == first
       }
     }
 
-    if hold.end() is none {
-      place = (hold.start, hold.entry)
-      key = (hold.cow, hold.cause)
-      if firsts.get(key) is some(first) and first <= place { continue }
-      firsts[key] = place
-    }
+    if hold.end() is none { firsts.offer((hold.cow, hold.cause), place_of(hold)) }
   }
 
   holds.filter(
-    hold => hold.end() is not none or firsts.get((hold.cow, hold.cause)) == (hold.start, hold.entry)
+    hold => hold.end() is not none or firsts.places.get((hold.cow, hold.cause)) == place_of(hold)
   )
 }
+
+fn place_of(hold: Hold) -> Place { Place { at: hold.start, id: hold.entry } }
 
 // Traces just one dose or birth, such as one that was entered late. It names a collection even if
 // another hold affects it too.

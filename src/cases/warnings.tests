@@ -86,3 +86,22 @@ test "a truck that's due in a microsecond hasn't come, and one that's due now ha
   expect result.stdout.starts_with("1 collection affected\ncollection c1 at {due}\n")
   expect (result.exit_code, result.stderr) == (0, stderr)
 }
+
+test "the warnings come in order, and the first two even before a refused question" with scenarios {
+  journal = """
+    collection c1 2072-01-04T09:00:00Z
+    dose d1 2027-01-01T07:00:00Z daisy pen
+    milking m1 2027-01-02T06:00:00Z daisy
+    birth b1 2027-01-01T07:00:00Z bela
+    """
+  of_files = "milk: warning: bela is in no milking, so check how her name is spelled\n"
+    + "milk: warning: collection c1 is dated in the future, at 2072-01-04T09:00:00Z\n"
+  (command, exit_code, last) = each(
+    ("trace periods journal", 0, not_come("c1")),
+    ("status periods journal", 0, ""),
+    ("trace periods journal --entry d9", 1, "milk: there's no entry d9\n"),
+    ("status periods journal --cow bella", 1, "milk: no entry names the cow bella\n"),
+  )
+  result = run(command, pen_48h_periods, journal)
+  expect (result.exit_code, result.stderr) == (exit_code, of_files + last)
+}

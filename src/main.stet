@@ -4,7 +4,7 @@ import io
 import system
 import time
 import ./files
-import ./milk/milk { Farm, Name, Refusal, Schedule, Time }
+import ./milk/milk { Collection, Farm, Name, Refusal, Schedule, Time, Trace }
 import ./report
 
 // Tracks the withholding of milk, from a file of periods and a journal.
@@ -25,24 +25,23 @@ Command is cli.Cli
 StatusOptions is cli.Cli { at as "--at TIME", cow as "--cow NAME" }
 TraceOptions is cli.Cli { entry as "--entry ID" }
 
-// What the two files say, once they've been checked.
-type Loaded { farm: Farm, schedule: Schedule? }
+// What the two files say.
+type Records { farm: Farm, setup: files.Setup }
 
-// A mistake in a file or in the question.
-type Mistake { message: Text }
-
-// The entries name cows who aren't in the herd. There's a line for each.
-type OutsideHerd { lines: List<Text> }
+// What's wrong with a file or with the question, with a line for each thing.
+type Mistake { lines: List<Text> }
 
 // If the periods file lists a herd, no answer is printed while an entry names a cow outside it.
 claim before io.write_stdout(_) {
   last files.read_periods returned setup
-    and last load returned loaded
-    and is_all_listed(loaded.farm, setup.herd)
+    and last read_records returned records
+    and is_all_listed(records.farm, setup.herd)
 }
 
 // No answer is printed for a farm with no entries, whatever the question.
-claim before io.write_stdout(_) { last load returned loaded and loaded.farm.entries.size > 0 }
+claim before io.write_stdout(_) {
+  last read_records returned records and records.farm.entries.size > 0
+}
 
 // There's no other way to print an answer. The `cli` calls print only the help and usage.
 claim never uses Stdout except [io.write_stdout, cli.read, cli.report]
@@ -53,39 +52,39 @@ spec fn is_all_listed(farm: Farm, herd: Set<Name>?) -> Bool {
   }
 }
 
-fn load(periods: cli.File, journal: cli.File) -> Loaded {
+fn read_records(command: Command) -> Records {
+  (periods, journal) = match command {
+    :status(first, second, _) | :trace(first, second, _) => (first, second)
+  }
+
   var farm = Farm()
   setup = files.read_periods(io.read_text(periods.path()), edit farm) catch files.BadLine(bad) {
-    fail Mistake { message: "{periods.text()}:{bad.number}: {bad.message}" }
+    fail Mistake { lines: [report.bad_line_text(periods.text(), bad)] }
   }
 
   files.read_journal(io.read_text(journal.path()), edit farm) catch files.BadLine(bad) {
-    fail Mistake { message: "{journal.text()}:{bad.number}: {bad.message}" }
+    fail Mistake { lines: [report.bad_line_text(journal.text(), bad)] }
   }
 
-  // Otherwise a failed export would pass for a clean farm.
-  if farm.entries.is_empty() { fail Mistake { message: "the journal has no entries" } }
-
-  if setup.herd is some(listed) {
-    lines = farm.unlisted(listed).map(each => "milk: {report.unlisted_text(farm, each)}")
-    if not lines.is_empty() { fail OutsideHerd { lines } }
-  }
-
-  for cow in farm.never_milked() {
-    io.print_error("milk: warning: {cow} is in no milking, so check how her name is spelled")
-  }
-
-  for id in farm.future_entries(Clock.now()) {
-    io.print_error("milk: warning: {report.future_text(farm, id)}")
-  }
-
-  Loaded { farm, schedule: setup.schedule }
+  Records { farm, setup }
 }
 
-fn answer_status(loaded: Loaded, options: StatusOptions) -> Text {
-  Loaded { farm, schedule } = loaded
+// Refuses records that could be read, but for which no answer could be trusted.
+fn check_records(records: Records) {
+  Records { farm, setup } = records
+
+  // Otherwise a failed export would pass for a clean farm.
+  if farm.entries.is_empty() { fail Mistake { lines: [report.empty_journal_text] } }
+
+  if setup.herd is some(listed) {
+    lines = farm.unlisted(listed).map(each => report.unlisted_text(farm, each))
+    if not lines.is_empty() { fail Mistake { lines } }
+  }
+}
+
+fn answer_status(farm: Farm, schedule: Schedule?, options: StatusOptions) -> Text {
   at = Time.of(options.at?.moment() else Clock.now())
-    else fail Mistake { message: "the time isn't in the years 0 to 9999" }
+    else fail Mistake { lines: [report.bad_time_text] }
   typed = options.cow
     else return farm.herd_status(at)
       .map(((cow, status)) => report.status_text(cow, status, schedule))
@@ -93,29 +92,41 @@ fn answer_status(loaded: Loaded, options: StatusOptions) -> Text {
 
   // Otherwise a slip in her name would get the answer "clear".
   cow = Name(typed)
-  if not farm.cows().has(cow) { fail Mistake { message: "no entry names the cow {cow}" } }
+  if not farm.cows().has(cow) { fail Mistake { lines: [report.unknown_cow_text(cow)] } }
   report.status_text(cow, farm.status(cow, at), schedule)
 }
 
-fn answer_trace(farm: Farm, options: TraceOptions) -> Text {
-  trace = if options.entry is some(id) { farm.trace_entry(Name(id)) } else { farm.trace() }
-
-  // Milk that's listed under such a truck could still be dumped.
-  now = Clock.now()
-  for truck in trace.loads.map(load => load.collection).filter(each => each.at > now) {
-    io.print_error(
-      "milk: warning: collection {truck.id} hasn't come yet, so its milk may still be in the tank"
-    )
-  }
-
-  report.trace_text(trace)
+// Milk that's listed under such a truck could still be dumped.
+fn trucks_to_come(trace: Trace, now: Moment) -> List<Collection> {
+  trace.loads.map(load => load.collection).filter(truck => truck.at > now)
 }
 
+// Every warning is given here. The first two come even if the question is then refused.
 fn answer(command: Command) -> Text {
+  records = read_records(command)
+  check_records(records)
+
+  farm = records.farm
+  for cow in farm.never_milked() { say(report.never_milked_warning(cow)) }
+  for id in farm.future_entries(Clock.now()) { say(report.future_warning(farm, id)) }
+
   match command {
-    :status(periods, journal, options) => answer_status(load(periods, journal), options)
-    :trace(periods, journal, options) => answer_trace(load(periods, journal).farm, options)
+    :status(_, _, options) => answer_status(farm, records.setup.schedule, options)
+    :trace(_, _, options) => {
+      trace = if options.entry is some(id) { farm.trace_entry(Name(id)) } else { farm.trace() }
+      for truck in trucks_to_come(trace, Clock.now()) { say(report.to_come_warning(truck)) }
+      report.trace_text(trace)
+    }
   }
+}
+
+// Writes one line to standard error, with any control characters escaped.
+fn say(message: Str) { Log.line("milk: {system.unquoted_line(message)}") }
+
+// Says why there's no answer, and returns the exit code.
+fn stop(exit_code: u8, lines: [Text]) -> u8 {
+  for line in lines { say(line) }
+  exit_code
 }
 
 fn main() -> u8 {
@@ -123,16 +134,12 @@ fn main() -> u8 {
   command = cli.read<Command>("milk", reject_repeats: true) catch e { return cli.report(e) }
   text = answer(command) catch e {
     return match e {
-      Mistake(mistake) => io.report(1, "milk: {system.unquoted_line(mistake.message)}")
-      OutsideHerd(outside) => {
-        for line in outside.lines { io.print_error(line) }
-        1
-      }
-      Refusal(refusal) => io.report(1, "milk: {system.unquoted_line("{refusal}")}")
-      io.Error(error) => io.report(2, "milk: {error}")
+      Mistake(mistake) => stop(1, mistake.lines)
+      Refusal(refusal) => stop(1, ["{refusal}"])
+      io.Error(error) => stop(2, ["{error}"])
     }
   }
 
-  io.write_stdout(text) catch e { return io.report(3, "milk: output was lost: {e}") }
+  io.write_stdout(text) catch e { return stop(3, [report.lost_output_text(e)]) }
   0
 }

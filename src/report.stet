@@ -1,8 +1,11 @@
-// Puts the library's answers into words.
+// Puts the command's answers, warnings and refusals into words. files.stet words what's wrong with
+// a bad line.
 
+import io
 import time
+import ./files { BadLine }
 import ./milk/milk {
-  Breach, Farm, Hold, Name, Schedule, ScheduledMilking, Status, Time, Trace, Unlisted,
+  Breach, Collection, Farm, Hold, Name, Schedule, ScheduledMilking, Status, Time, Trace, Unlisted,
 }
 
 pub fn status_text(cow: Name, status: Status, schedule: Schedule?) -> Text {
@@ -33,15 +36,32 @@ pub fn trace_text(trace: Trace) -> Text {
   text
 }
 
+pub fn never_milked_warning(cow: Name) -> Text {
+  "warning: {cow} is in no milking, so check how her name is spelled"
+}
+
+pub fn future_warning(farm: Farm, id: Name) -> Text {
+  entry = farm.entries[id]
+  "warning: {entry.event.kind().name} {id} is dated in the future, at {time_text(entry.at)}"
+}
+
+pub fn to_come_warning(truck: Collection) -> Text {
+  "warning: collection {truck.id} hasn't come yet, so its milk may still be in the tank"
+}
+
+pub const empty_journal_text = "the journal has no entries"
+pub const bad_time_text = "the time isn't in the years 0 to 9999"
+
+pub fn bad_line_text(file: Str, bad: BadLine) -> Text { "{file}:{bad.number}: {bad.message}" }
+
 pub fn unlisted_text(farm: Farm, unlisted: Unlisted) -> Text {
   kind = farm.entries[unlisted.entry].event.kind()
   "{unlisted.cow} isn't in the herd, but {kind.name} {unlisted.entry} names her"
 }
 
-pub fn future_text(farm: Farm, id: Name) -> Text {
-  entry = farm.entries[id]
-  "{entry.event.kind().name} {id} is dated in the future, at {time_text(entry.at)}"
-}
+pub fn unknown_cow_text(cow: Name) -> Text { "no entry names the cow {cow}" }
+
+pub fn lost_output_text(error: io.Error) -> Text { "output was lost: {error}" }
 
 fn milking_text(milking: ScheduledMilking) -> Text {
   day = match milking.date {

@@ -1,26 +1,10 @@
 #!/usr/bin/env python3
 """Traces ten years of a 1,000-cow herd, where every cow gets a feed additive each noon."""
 import datetime
-import os
-import resource
-import subprocess
+
+from helpers import run_status_and_quick_trace
 
 COWS, DAYS = 1000, 3650
-
-
-def run(command, cpu_seconds):
-    """Returns the lines printed and the processor time, which a busy machine hardly changes."""
-    def limit():
-        resource.setrlimit(resource.RLIMIT_CPU, (cpu_seconds, cpu_seconds))
-
-    before = os.times()
-    args = [os.environ["PROGRAM"], command, "periods", "journal"]
-    done = subprocess.run(args, capture_output=True, text=True, preexec_fn=limit)
-    used = sum(os.times()[2:4]) - sum(before[2:4])
-    assert done.returncode >= 0, f"{command} was stopped after {used:.0f} s"
-    assert (done.returncode, done.stderr) == (0, ""), done.stderr
-    return done.stdout.splitlines(), used
-
 
 herd = [f"cow{n}" for n in range(COWS)]
 with open("journal", "w") as journal:
@@ -44,6 +28,6 @@ expected = [
 for period in ["0", "1h"]:
     with open("periods", "w") as periods:
         print(f"medicine feed {period}\nmedicine pen 24h", file=periods)
-    status, seconds = run("status", 120)
+    status, trace = run_status_and_quick_trace()
     assert len(status) == COWS
-    assert run("trace", int(4 * seconds) + 1)[0] == expected
+    assert trace == expected

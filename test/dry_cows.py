@@ -1,24 +1,10 @@
 #!/usr/bin/env python3
 """Runs the built program on ten years of a 1,000-cow herd, where each cow is tubed every year."""
-import datetime
-import os
-import subprocess
+from helpers import collections_named, run, stamps_from
 
 COWS, YEARS = 1000, 10
 DAYS = (YEARS + 1) * 365  # The last doses' holds run on into an eleventh year.
-
-
-def stamp(hour):
-    moment = datetime.datetime(2015, 1, 1) + datetime.timedelta(hours=hour)
-    return moment.strftime("%Y-%m-%dT%H:%M:%SZ")
-
-
-def run(command, *options):
-    args = [os.environ["PROGRAM"], command, "periods", "journal", *options]
-    done = subprocess.run(args, capture_output=True, text=True)
-    assert (done.returncode, done.stderr) == (0, ""), done.stderr
-    return done.stdout.splitlines()
-
+stamp = stamps_from(2015)
 
 # The herd is milked at 06:00 and 18:00, and the truck comes at 09:00. Each cow is tubed at noon,
 # and is back in the milking one day too soon. So two of her milkings leave with one truck.
@@ -65,8 +51,7 @@ for day in days:
             expected.append(f"  {cow} in {milked}, held by {dose} until {end}")
 assert run("trace") == expected
 
-trace = run("trace", "--entry", "d5-0")
-assert [line.split()[1] for line in trace if line.startswith("collection ")] == [f"c{5 * 365 + 74}"]
+assert collections_named(run("trace", "--entry", "d5-0")) == [f"c{5 * 365 + 74}"]
 
 expected = [f"{cow}: clear, after {dose} from {start} until {end}"
             for cow, (dose, start, end) in holds.items()]

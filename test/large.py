@@ -1,32 +1,16 @@
 #!/usr/bin/env python3
-"""Runs the built program on ten years of a 1,000-cow herd, whose doses are all entered last."""
-import datetime
-import os
-import subprocess
+"""Runs the built program on ten years of a 1,000-cow herd, whose doses are all entered last.
+
+It checks the whole farm's trace, one dose's trace and the status. Then it adds to the files, to
+check at this size too that:
+- milking times only add the `back in` lines to the status
+- a herd list that lacks cows gets a line for each of them, and no answer
+- neither a full herd list nor the warning of a future date changes the trace
+"""
+from helpers import attempt, collections_named, run, stamps_from
 
 COWS, DAYS = 1000, 3650
-
-
-def stamp(hour):
-    moment = datetime.datetime(2017, 1, 1) + datetime.timedelta(hours=hour)
-    return moment.strftime("%Y-%m-%dT%H:%M:%SZ")
-
-
-def attempt(command, *options):
-    args = [os.environ["PROGRAM"], command, "periods", "journal", *options]
-    done = subprocess.run(args, capture_output=True, text=True)
-    return done.returncode, done.stdout.splitlines(), done.stderr.splitlines()
-
-
-def run(command, *options):
-    code, lines, errors = attempt(command, *options)
-    assert (code, errors) == (0, []), errors
-    return lines
-
-
-def named(lines):
-    return [line.split()[1] for line in lines if line.startswith("collection ")]
-
+stamp = stamps_from(2017)
 
 # The herd is milked at 06:00 and 18:00, and the truck comes at 09:00. Every tenth day, 100 cows get
 # a 24-hour dose at noon. That spoils two milkings, and both leave with the next day's truck.
@@ -45,7 +29,7 @@ with open("journal", "w") as journal:
             print(f"dose d{day}-{n} {stamp(day * 24 + 12)} cow{cow} pen", file=journal)
 
 trace = run("trace")
-assert named(trace) == [f"c{day + 1}" for day in dose_days]
+assert collections_named(trace) == [f"c{day + 1}" for day in dose_days]
 
 # Every cow is dosed in turn, so this checks every place on a milking's line.
 expected = [f"{len(dose_days)} collections affected"]
@@ -59,7 +43,7 @@ for day in dose_days:
             expected.append(f"  {cow} in milking {milking} at {milked}, held by {hold}")
 assert trace == expected
 
-assert named(run("trace", "--entry", "d2000-7")) == ["c2001"]
+assert collections_named(run("trace", "--entry", "d2000-7")) == ["c2001"]
 
 status = run("status", "--at", stamp(2000 * 24 + 18))
 assert {line.split(":")[0] for line in status if ": HELD" in line} == {f"cow{n}" for n in range(100)}

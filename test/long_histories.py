@@ -4,36 +4,17 @@
 Each farm is small to read, but has so many holds and milkings that a trace has no time to compare
 each with each, whether of one cow or of one stretch of days.
 """
-import datetime
 import itertools
-import os
 import random
-import resource
-import subprocess
+
+from helpers import collections_named, run_status_and_quick_trace, stamps_from
 
 # How a cow is dosed each day. The lasting doses are in the second quarter of the farm's history, and
 # she's out of the milking for as long as they hold her.
 BRIEF = ["feed", "dip", "feed vet 2h"]
 LASTING = ["slow", "tube", "unknown"]
 
-
-def stamp(hour):
-    moment = datetime.datetime(1880, 1, 1) + datetime.timedelta(hours=hour)
-    return moment.strftime("%Y-%m-%dT%H:%M:%SZ")
-
-
-def run(command, cpu_seconds):
-    """Returns the lines printed and the processor time, which a busy machine hardly changes."""
-    def limit():
-        resource.setrlimit(resource.RLIMIT_CPU, (cpu_seconds, cpu_seconds))
-
-    before = os.times()
-    args = [os.environ["PROGRAM"], command, "periods", "journal"]
-    done = subprocess.run(args, capture_output=True, text=True, preexec_fn=limit)
-    used = sum(os.times()[2:4]) - sum(before[2:4])
-    assert done.returncode >= 0, f"{command} was stopped after {used:.0f} s"
-    assert (done.returncode, done.stderr) == (0, ""), done.stderr
-    return done.stdout.splitlines(), used
+stamp = stamps_from(1880)  # The longest history has to end in the past, or it would get warnings.
 
 
 def draw_journal(rng, cows, days, own_entries):
@@ -72,9 +53,8 @@ for (cows, days), own_entries, shuffled in itertools.product(sizes, [False, True
         print("birth 0", "medicine feed 0", "medicine dip 1h", sep="\n", file=periods)
         print(f"medicine slow {days // 4}d", "medicine tube 0 calving 0", sep="\n", file=periods)
 
-    _, seconds = run("status", 120)
-    trace, _ = run("trace", int(4 * seconds) + 2)
+    # The status can take just a fraction of a second here, which is too short to measure well.
+    _, trace = run_status_and_quick_trace(spare_seconds=1)
     spoiled = range(first, first + days // 4)
-    named = [line.split()[1] for line in trace if line.startswith("collection ")]
-    assert named == [f"c{day}" for day in spoiled]
+    assert collections_named(trace) == [f"c{day}" for day in spoiled]
     assert len(trace) == 1 + 3 * len(spoiled)

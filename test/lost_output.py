@@ -3,6 +3,8 @@
 import os
 import subprocess
 
+from helpers import command_line
+
 with open("periods", "w") as periods:
     print("birth 4d", file=periods)
 with open("journal", "w") as journal:
@@ -12,8 +14,7 @@ with open("journal", "w") as journal:
 for command in ["status", "trace"]:
     # This end of a pipe is only open for reading, so every write to it fails.
     reader, _ = os.pipe()
-    args = [os.environ["PROGRAM"], command, "periods", "journal"]
-    done = subprocess.run(args, stdout=reader, stderr=subprocess.PIPE, text=True)
+    done = subprocess.run(command_line(command), stdout=reader, stderr=subprocess.PIPE, text=True)
     assert done.returncode == 3, done
     assert done.stderr.startswith("milk: output was lost: "), done
 
@@ -22,6 +23,5 @@ with open("journal", "a") as journal:
     print("collection c1 9027-01-01T09:00:00Z", file=journal)
 reader, writer = os.pipe()
 os.close(reader)
-args = [os.environ["PROGRAM"], "trace", "periods", "journal"]
-done = subprocess.run(args, stdout=subprocess.PIPE, stderr=writer, text=True)
+done = subprocess.run(command_line("trace"), stdout=subprocess.PIPE, stderr=writer, text=True)
 assert done.returncode == 0 and done.stdout.startswith("1 collection affected\n"), done

@@ -1,16 +1,9 @@
 #!/usr/bin/env python3
 """Traces five years of a 100-cow herd, with no period for a medicine that each cow often gets."""
-import datetime
-import os
-import subprocess
+from helpers import run, stamps_from
 
 COWS, DAYS = 100, 1825
-
-
-def stamp(hour):
-    moment = datetime.datetime(2017, 1, 1) + datetime.timedelta(hours=hour)
-    return moment.strftime("%Y-%m-%dT%H:%M:%SZ")
-
+stamp = stamps_from(2017)
 
 # Every hundredth day, the whole herd is dosed before it's milked.
 herd = sorted(f"cow{cow}" for cow in range(COWS))
@@ -32,7 +25,6 @@ for day in range(DAYS):
         hold = f"dose {cow}-0 (pen) until its period is known"
         expected.append(f"  {cow} in {milking}, held by {hold}")
 
-args = [os.environ["PROGRAM"], "trace", "periods", "journal"]
-trace = subprocess.run(args, check=True, stdout=subprocess.PIPE, text=True).stdout.splitlines()
+trace = run("trace")
 assert len(trace) == len(expected), f"{len(trace)} lines, and not {len(expected)}"
 assert trace == expected

@@ -148,7 +148,8 @@ fn main() {
   penicillin = Name("penicillin")
   var farm = Farm()
   farm.set_period(:dose(penicillin), 96h)
-  farm.record(Name("m1"), Entry { at: at("2027-01-04T18:00:00Z"), event: :milking(Set.of([daisy])) })
+  milking = Entry { at: at("2027-01-04T18:00:00Z"), event: :milking(Set.of([daisy])) }
+  farm.record(Name("m1"), milking)
   farm.record(Name("c1"), Entry { at: at("2027-01-05T09:00:00Z"), event: :collection })
 
   // This dose is entered late. Its hold ended before the truck came, but its milk was in the tank.
@@ -156,7 +157,7 @@ fn main() {
   farm.record(Name("d1"), dose)
   for load in farm.trace_entry(Name("d1")).loads { Console.print("{load.collection.id}") }  // c1
 
-  if farm.status(daisy, at("2027-01-04T18:00:00Z")) is :held(held) and held.until() is some(end) {
+  if farm.status(daisy, milking.at) is :held(held) and held.until() is some(end) {
     Console.print("clear at {end}")  // clear at 2027-01-05T07:00:00.000Z
   }
 }

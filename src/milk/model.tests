@@ -10,7 +10,7 @@ import ./tank { Breach, Trace }
 // The world is small, so that entries often overlap and tie.
 type Hour = Int where 0 <= it <= 9
 type Cow = daisy | bella
-type Reason = calving | pill | jab
+type Reason = birth | pill | jab  // What holds her milk: giving birth, or one of two medicines.
 type Fact = treated(Cow, Reason, vet: Hour?) | waived(Cow) | milked(Cow, Cow) | collected
 
 type Step =
@@ -25,7 +25,7 @@ data Model { rows: List<Row>, periods: Map<Reason, Int>, second_periods: Map<Rea
 
 fn entry_for(at: Int, fact: Fact) -> Entry {
   match fact {
-    :treated(cow, :calving, _) => birth(at, cow.name)
+    :treated(cow, :birth, _) => birth(at, cow.name)
     :treated(cow, reason, vet) => dose(at, cow.name, reason.name, vet)
     :waived(cow) => waiver(at, cow.name)
     :milked(first, second) => milking(at, "{first.name} {second.name}")
@@ -35,7 +35,7 @@ fn entry_for(at: Int, fact: Fact) -> Entry {
 
 fn kind_of(fact: Fact) -> Text {
   match fact {
-    :treated(_, :calving, _) => "birth"
+    :treated(_, :birth, _) => "birth"
     :treated(_, _, _) => "dose"
     :waived(_) => "waiver"
     :milked(_, _) => "milking"
@@ -64,11 +64,11 @@ fn play(steps: [Step]) -> (Farm, Model) {
       }
       :cancel(pick) => if rows.size > 0 { farm.cancel(Name(rows.remove(pick % rows.size).id)) }
       :set_period(reason, period) => {
-        key: PeriodKey = if reason is :calving { :birth } else { :dose(Name(reason.name)) }
+        key: PeriodKey = if reason is :birth { :birth } else { :dose(Name(reason.name)) }
         farm.set_period(key, period.map(count => hours(count)))
         if period is some(count) { periods[reason] = count } else { periods.swap_remove(reason) }
       }
-      :set_second_period(reason, period) => if reason is not :calving {
+      :set_second_period(reason, period) => if reason is not :birth {
         farm.set_period(:calving(Name(reason.name)), period.map(count => hours(count)))
         second_periods.swap_remove(reason)
         if period is some(count) { second_periods[reason] = count }
@@ -87,7 +87,7 @@ const never_hour = 20
 fn Model.since_calving(self, cow: Cow, given: Int, now: Int) -> Int? {
   for at in given + 1..=now {
     for row in @rows.filter(each => each.at == at) {
-      if row.fact is :treated(her, :calving, _) | :waived(her) and her == cow { return now - at }
+      if row.fact is :treated(her, :birth, _) | :waived(her) and her == cow { return now - at }
     }
   }
 
@@ -99,7 +99,7 @@ fn Model.holding(self, cow: Cow, now: Int) -> List<Text> {
   @rows.filter_map(row => {
     :treated(treated, reason, vet) = row.fact else return none
     var is_over = @periods.get(reason) is some(period) and now >= row.at + period
-    if reason is not :calving and vet is some(longer) and now < row.at + longer { is_over = false }
+    if reason is not :birth and vet is some(longer) and now < row.at + longer { is_over = false }
     if @second_periods.get(reason) is some(second) {
       is_over = is_over and @since_calving(cow, row.at, now) is some(since) and since >= second
     }
@@ -207,11 +207,11 @@ test "a dry cow's answers agree with the model" (
 ) {
   set_time_limit(120s)
   start: List<Step> = [
-    :set_period(:calving, 1),
+    :set_period(:birth, 1),
     :set_period(:pill, periods.0),
     :set_second_period(:pill, periods.1),
     :record(dosed, :treated(:daisy, :pill, vet)),
-    :record(calved, each(Fact.waived(:daisy), Fact.treated(:daisy, :calving, none))),
+    :record(calved, each(Fact.waived(:daisy), Fact.treated(:daisy, :birth, none))),
   ]
 
   (farm, model) = play(start + steps)

@@ -1,23 +1,56 @@
 # Milk withholding tracker
 
-A library that works out when each cow's milk may enter the farm tank, and why, and which past
-collections carried milk that should have been withheld. A small command drives it from two files.
+After a cow is given medicine or gives birth, her milk has to stay out of the farm's tank for a
+withholding period. That wait is called a hold. This program reads a farm's records, and answers two
+questions:
 
-## The command
+- When may each cow's milk go back in the tank, and why not before?
+- Which trucks carried milk that should have been withheld, as when a dose was entered late?
 
-    stet build
-    tmp/main trace example/periods.txt example/journal.txt --entry d2
+It's a library for dairy software, written in Stet, with a small command that drives it from two
+text files.
 
+## An example
+The first file has your withholding periods. This is example/periods.txt:
+
+    # Made-up periods. Take real ones from the label, or from your vet.
+    birth 4d
+    medicine penicillin 96h
+
+    # Change the offset when the clocks change.
+    milkings 05:30 16:30 +01:00
+
+The second is the journal of what happened, in which each entry has an id and a time. A collection
+is a truck that emptied the tank. This is example/journal.txt:
+
+    milking    m1 2027-01-01T06:00:00Z daisy bella clover
+    collection c1 2027-01-01T09:00:00Z
+    milking    m2 2027-01-03T06:00:00Z bella clover
+    collection c2 2027-01-03T09:00:00Z
+    dose       d1 2027-01-04T08:00:00Z bella new-spray
+    milking    m3 2027-01-05T06:00:00Z daisy bella
+    collection c3 2027-01-05T09:00:00Z
+
+    # This dose was entered four days late.
+    dose       d2 2027-01-01T07:00:00Z daisy penicillin
+
+    # It was Clover who got the spray.
+    correct dose d1 2027-01-04T08:00:00Z clover new-spray
+
+In this folder, build the command with `stet build`. Then ask which trucks Daisy's late dose, d2,
+affects:
+
+    $ tmp/main trace example/periods.txt example/journal.txt --entry d2
     1 collection affected
     collection c3 at 2027-01-05T09:00:00Z
       daisy in milking m3 at 2027-01-05T06:00:00Z, held by dose d2 (penicillin) until 2027-01-05T07:00:00Z
 
-Without `--entry`, it traces every dose and birth. Milk that no truck has taken yet is listed last,
-under `STILL IN THE TANK`. Of a cow's doses of one medicine that have no end, only the first is
-listed, since that holds all her later milk. The same goes for births.
+Truck c3 came after her hold had ended, but it took milk that she gave an hour too soon. Truck c1
+took only milk from before the dose, and c2 took none of hers.
 
-    tmp/main status example/periods.txt example/journal.txt --at 2027-01-05T06:00:00Z
+Now ask which cows should have been kept out of that milking:
 
+    $ tmp/main status example/periods.txt example/journal.txt --at 2027-01-05T06:00:00Z
     bella: clear
     clover: HELD until its period is known, by dose d1 (new-spray)
       dose d1 (new-spray) from 2027-01-04T08:00:00Z until its period is known
@@ -25,10 +58,46 @@ listed, since that holds all her later milk. The same goes for births.
       dose d2 (penicillin) from 2027-01-01T07:00:00Z until 2027-01-05T07:00:00Z
       back in at the 16:30 milking on 2027-01-05
 
-Without `--at`, it answers for now, and `--cow NAME` asks about one cow. The command never writes to
-the files. It exits with 0 if it answered, whatever the answer, 1 for a mistake in a file, an empty
-journal or an unknown cow or entry, 2 for a bad or repeated option or a file that can't be read, and
-3 if output was lost.
+Clover stays on hold until the periods file has a line for new-spray.
+
+## What you can rely on
+These promises are proved, which means that the compiler has shown that the library keeps them for
+any entries and periods.
+
+1. **A cow is never called clear while a dose or a birth holds her milk,** and never held when none
+   does. When holds overlap, the one that ends last decides.
+2. **A medicine with no known period keeps her on hold** until you supply one.
+3. **A dose counts from when it was given,** however late you enter it.
+4. **Every collection that carried milk that should have been withheld is named,** even if the truck
+   came after the hold ended. No other collection is.
+5. **Correcting or canceling an entry changes that entry alone.**
+
+Reading the two files and printing the answers are only tested, apart from a few rules.
+[What's proved, and what's tested](#whats-proved-and-whats-tested) has the details. No proof can tell
+whether your records are true, so read the [limits](#limits), and keep a [herd list](#catching-slips).
+
+## The command
+
+    tmp/main status PERIODS JOURNAL [--at TIME] [--cow NAME]
+    tmp/main trace PERIODS JOURNAL [--entry ID]
+
+`status` says whether each cow is clear or held, and why. Without `--at`, it answers for now, and
+`--cow` asks about one cow.
+
+`trace` names the collections that carried milk that should have been withheld. `--entry` follows one
+dose or birth, and without it, all of them are traced. A collection empties the tank completely. Two
+at the same moment share what's in it, so both are named. Milk that no truck has taken yet is listed
+last, under `STILL IN THE TANK`. Of a cow's doses of one medicine that have no end, the whole farm's
+trace lists only the first, since that holds all her later milk. The same goes for births.
+
+The command never writes to the files. Its exit code says whether it answered:
+
+| Code | Meaning |
+|-|-|
+| 0 | It answered, whatever the answer was. |
+| 1 | A file has a mistake, the journal is empty, or the cow or entry is unknown. |
+| 2 | An option is bad or repeated, or a file can't be read. |
+| 3 | The output was lost. |
 
 ### The files
 Each line is words with spaces between. Blank lines, and lines that begin with `#`, are skipped. Any
@@ -64,9 +133,9 @@ and it's shown without them. They're the ones that Unicode calls default ignorab
 ### When a cow goes back in
 The periods file may have one line such as `milkings 05:30 16:30 +01:00`. It has one or more
 different times from `00:00` to `23:59`, in any order, and then an offset that's written as in a
-TIME, so `Z` will do. **The offset is fixed, so change it when the clocks change.** Until you do,
-the milking that's named can be too early or too late. That also goes for one that's named before
-the change and falls after it, so ask again then.
+TIME, so `Z` or `+0100` will do. **The offset is fixed, so change it when the clocks change.** Until
+you do, the milking that's named can be too early or too late. That also goes for one that's named
+before the change and falls after it, so ask again then.
 
 With that line, each held cow's status ends with the milking at which she goes back in. Its time and
 date are yours, and not UTC. It's the first milking at or after the time on her HELD line, unless a
@@ -182,14 +251,18 @@ her earliest entry. A `Farm` doesn't keep the herd or refuse to answer, so make 
 `future_entries(now)` gives the ids of the entries that are dated more than 7 days after that time.
 
 ## What's proved, and what's tested
-Proved of the library, for any entries and periods:
+This gives [the five promises](#what-you-can-rely-on) in full, along with the smaller ones. The
+library's proofs hold for any entries and periods. They start from a `Farm`'s entries and periods,
+and stop at the values that it returns.
+
+### Proved of a cow's status
 - A cow is called held exactly when one of her doses or births withholds her milk, counting from
   when it happened. The time given for her is the first at which none does.
 - After a dose with no known period, she's held, with no end.
 - After a dry-cow dose, she's held until a later birth or waiver of hers is entered and both periods
   have passed. If she's milked into the tank during that wait, the truck that takes it is named.
-- Each hold in an answer has the right end and says what set it, or why it has none, with ties as
-  NOTES.md says.
+- Each hold in an answer has the right end and says what set it, or why it has none. Ties go as the
+  section on dry cows and NOTES.md say.
 - Adding a vet's period to a dose that had none shortens no hold. Recording or canceling a waiver
   changes no hold but those of her earlier dry-cow doses.
 - The holds listed for her are all of her own that cover some of her wait, and no others, in order
@@ -200,6 +273,8 @@ Proved of the library, for any entries and periods:
   and its time and date, go by the fixed offset, so the proof doesn't cover a change of the clocks.
 - The herd's status has every cow that an entry names, once, in order of names, and all of the above
   goes for each. So it never leaves out a held cow.
+
+### Proved of a trace
 - A trace, of the whole farm or of one dose or birth, names every collection that carried withheld
   milk, once, and no other. Milk counts as carried by the first collection at or after its milking,
   or by all that share that moment.
@@ -207,6 +282,8 @@ Proved of the library, for any entries and periods:
   that no collection takes, and no other, is listed as still in the tank. It's all in order of time.
 - The whole farm's trace leaves out a hold in just one case. Of a cow's doses of one medicine that
   have no end, it lists only the first, and the same goes for her births.
+
+### Proved of the rest of the library
 - Recording, correcting or canceling changes that one entry, and a refusal changes nothing. Setting
   a period changes that one period.
 - A correction is accepted just when there's an entry with its id, and of its kind. Nothing but
@@ -218,8 +295,7 @@ Proved of the library, for any entries and periods:
   and then id.
 - No call panics, unless memory runs out.
 
-Those proofs start from a `Farm`'s entries and periods, and stop at the values that it returns. Of the
-command, just these things are proved:
+### Proved of the command
 - Once a journal's line has been split into words, it changes a dose that has a vet's period above 0
   only if it's a `cancel`, or a `correct dose` that ends in `vet PERIOD`.
 - Once a milking's line has been split into words, its entry has every cow among them, and no other.
@@ -227,22 +303,24 @@ command, just these things are proved:
 - Once a herd list has been read, no answer is printed while an entry names a cow outside it. Reading
   the list is only tested, and so is that a complete list leaves every answer as it was.
 
-Only tested:
-- That no hold is listed twice for a cow, nor the same milk twice under a collection or in the tank,
-  and the order of milk that entered the tank at the same moment.
-- Which spellings are the same name, and that invisible characters don't count.
-- That holds which spoil no milk don't stall a trace.
-- That the `milkings` line changes no trace, and no other line of the status.
-- The rest of reading the files, and all that the command prints, including its warnings and that
-  they change no answer. Whole files are drawn at random, for herds of up to 300, and every line of
-  the answers is compared with an hour-by-hour model.
+### Only tested
+- No hold is listed twice for a cow, and no milk twice under a collection or in the tank. The order
+  of milk that entered the tank at the same moment is only tested too.
+- Different spellings of one name count as one, and invisible characters don't count.
+- Holds that spoil no milk don't stall a trace.
+- The `milkings` line changes no trace, and no other line of the status.
+- The command reads the files and prints its answers and warnings as this page says, and a warning
+  changes no answer. To test that, whole files are drawn at random, for herds of up to 300, and every
+  line of the answers is compared with an hour-by-hour model.
 
-Measured: ten years of a 1,000-cow herd takes a few seconds, and under 1 GB, also with each cow tubed
-yearly. With an entry for each cow's own milking, it needs about 2 GB. So it does with a daily dose
-for each cow, and then a short trace takes under twice as long as the status. If a missing period
-holds all of that milk, the whole farm's trace has 7 million lines, and needs about 5 GB.
+### Measured
+Ten years of a 1,000-cow herd takes a few seconds, and under 1 GB, also with each cow tubed yearly.
+With an entry for each cow's own milking, it needs about 2 GB. So it does with a daily dose for each
+cow, and then a short trace takes under twice as long as the status. If one missing period holds all
+of that milk, the whole farm's trace has 7 million lines, and needs about 5 GB.
 
-Checked at run time: that a time is in the years 0 to 9999, and a period from 0 to 10,000 years, and
-that a schedule has a time, and an offset of under 24 hours. The command refuses any other. In your
-own program, passing one panics before the library is called, so convert values from outside with
-`Time.of`, `Period.of` and `time.Offset.of`, and see that the list of times isn't empty.
+### Checked at run time
+A time has to be in the years 0 to 9999, and a period from 0 to 10,000 years. A schedule has to have
+a time, and an offset of under 24 hours. The command refuses any other. In your own program, passing
+one panics before the library is called, so convert values from outside with `Time.of`, `Period.of`
+and `time.Offset.of`, and see that the list of times isn't empty.

@@ -190,11 +190,28 @@ after the clock's time, however slightly, in the answer's order. That changes no
     milk: warning: collection c1 hasn't come yet, so its milk may still be in the tank
 
 ### Limits
+**With no herd list, a slip among a milking's cows can hide a truck.** The slip passes for another
+cow, who has no holds. That goes for a range such as `1-40`, a word such as `all`, a stray mark as in
+`daisy.`, and a look-alike letter, such as a Cyrillic `а` in `daisy`. It also goes for a line that
+joins an unfinished one. If the journal ends in a milking of `daisy` with no line break, adding
+`cancel d9` makes the cows `daisycancel` and `d9`. A herd list stops all of these.
+
+Correcting a milking replaces all of its cows. To add one, repeat the others too, or their milk is
+no longer traced.
+
+A truck that's left out of the journal, or wrongly timed, moves the blame to another. Milk counts as
+taken by the next collection that's entered, however much later that came.
+
 Milk that's timed at the very moment of a collection goes with that collection alone. So milk that's
 poured just after a truck needs a later time, or the wrong truck is named.
 
 If a cow with a waiver calves after all, the waiver is still her calving, since it came first. Cancel
 it to have the second period run from the birth.
+
+The trace's memory grows with each missing period. Ten years of 100 cows took 0.5 GB with one, and
+4.6 GB with ten.
+
+`--help` exits with 101, and not 3, if its output is lost.
 
 Nothing catches:
 - A file that's cut short, if what's left can be read, as when `1d12h` becomes `1d`, or a line loses
